@@ -1,0 +1,24 @@
+# Notes
+
+## Open questions for the owner
+- **Are all the bearings in one file alike?** One line is fitted to the whole file. Bearings of
+  different kinds or duties should be in different files.
+- **How much risk is too much?** The spec gives no costs. Under wear, a bearing is marked for
+  replacement if its chance of lasting the season is below a target, which is 80% unless it's set.
+- **When does a fit "show" rising risk?** A slope just above 1 is often luck. So the whole 95% range
+  of the slope has to be above 1 as well.
+- **How long is the next season?** Unless it's set, it has as many running days as the last 365 days
+  of the mill's record.
+- **Is a bearing ever put back?** Each row is taken to be a new bearing, whose life starts at zero.
+- **Should the output be in Portuguese?** It's in English, like the spec. The input may be in either.
+
+## Rules that must always hold
+1. A day when the mill stood idle never counts toward a bearing's life, and a day when it ran counts
+   once.
+2. A bearing that's still running, or was removed healthy, is never plotted as a failure. Every
+   bearing that ran and failed is.
+3. Bearings that haven't failed still count in the ranks of those that did.
+4. We're never told to replace a bearing for its age unless the fit shows risk rising with age, and
+   a new bearing would have a better chance.
+5. Every installed bearing is shown, with a chance that allows for the days it has already run.
+6. A record that can't be understood is refused, with its line. It's never guessed at or skipped.
