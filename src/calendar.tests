@@ -1,0 +1,26 @@
+type NearDay = Int where -20 <= it <= 20
+
+test "only the days in a run count, and both of its ends do" {
+  mill = Calendar([Run { first: 10, last: 19 }, Run { first: 100, last: 100 }])
+  expect mill.running_days(0, 1000) == 11
+  expect mill.running_days(19, 100) == 2
+  expect mill.running_days(20, 99) == 0
+  expect mill.running_days(101, 200) == 0
+  expect mill.running_days(15, 14) == 0
+}
+
+test "a day that's listed twice counts once" {
+  mill = Calendar([Run { first: 5, last: 9 }, Run { first: 0, last: 6 }, Run { first: 5, last: 9 }])
+  expect mill.running_days(0, 9) == 10
+}
+
+test "matches a count made day by day" (ends: List<(NearDay, NearDay)>, a: NearDay, b: NearDay) {
+  if ends.is_empty() { return }
+  runs = ends.map(((one, other)) => Run { first: min(one, other), last: max(one, other) })
+  var expected = 0
+  for day in a..=b {
+    if runs.any(run => run.first <= day <= run.last) { expected += 1 }
+  }
+
+  expect Calendar(runs).running_days(a, b) == expected
+}
