@@ -1,0 +1,69 @@
+// Reads a CSV file as a spreadsheet in Brazil or elsewhere would have saved it.
+import csv
+import text_search
+import time
+import unicode
+import ./calendar { Day }
+
+// What's wrong with a file, in words for whoever keeps it.
+pub data Problem { line: Int, message: Text }
+
+// The headings that a column may have. Their case and accents don't matter.
+pub data Column { english: Str, portuguese: Str }
+
+// Holds the cells of the columns that were asked for, in that order.
+pub data Row { line: Int, cells: List<Text> }
+
+// Returns the rows that aren't blank. Other columns are ignored.
+pub fn rows(bytes: [u8], columns: [Column]) -> List<Row> {
+  // Excel on a Brazilian computer doesn't save UTF-8 unless it's asked to.
+  text: Text = if bytes.utf8() is some(utf8) { utf8 } else { Text.from_latin1(bytes) }
+  rows_of_text(text, columns) catch csv.ParseError(e) {
+    fail Problem { line: e.line, message: "{e.kind.message()}" }
+  }
+}
+
+fn rows_of_text(text: Str, columns: [Column]) -> List<Row> {
+  var reader = csv.named_reader(text, csv.guess_separator(text)), found = List<Row>()
+  places = columns.map(column => find_column(reader.names, column))
+  while reader.next() {
+    if reader.row.all(cell => unicode.trim(cell).is_empty()) { continue }
+    found.push(Row {
+      line: reader.line,
+      cells: places.map(at => copy unicode.trim(reader.row[at])),
+    })
+  }
+
+  found
+}
+
+fn find_column(headings: [Text], column: Column) -> Int {
+  keys = [key(column.english), key(column.portuguese)]
+  names = "\"{column.english}\" or \"{column.portuguese}\""
+  if headings.count(heading => keys.has(key(heading))) > 1 {
+    fail Problem { line: 1, message: "more than one column is headed {names}" }
+  }
+
+  headings.find_where(heading => keys.has(key(heading)))
+    else fail Problem { line: 1, message: "no column is headed {names}" }
+}
+
+// Words that people typed mean the same if they have the same key.
+pub fn key(words: Str) -> Text { text_search.fold(words).words().list().join(" ") }
+
+pub fn Row.problem(self, message: Str) -> Problem { Problem { line: @line, message } }
+
+// Reads a date in this row. One after `today` is a slip or a plan, and would age bearings by days
+// that they haven't run.
+pub fn Row.past_day(self, cell: Str, today: Day) -> Day {
+  date = parse_date(cell)
+    else fail @problem("expected a date such as 2026-04-30 or 30/04/2026, but found \"{cell}\"")
+  if date.day_number() > today { fail @problem("{date} is in the future") }
+  date.day_number()
+}
+
+// With slashes the day comes first, as it does in Brazil.
+fn parse_date(cell: Str) -> time.Date? {
+  [day, month, year] = cell.split('/').list() else return time.Date.parse(cell)
+  time.Date.parse("{year}-{month.pad_start(2, '0')}-{day.pad_start(2, '0')}")
+}
