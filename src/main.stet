@@ -5,6 +5,7 @@ import system
 import time
 import ./bearings
 import ./lives
+import ./ranks
 import ./reasons { Reasons }
 import ./report
 import ./runs
@@ -47,7 +48,8 @@ fn run(options: Options) {
   today = time.date(Clock.now()).day_number()
   records = load(options.bearings, bytes => bearings.read(bytes, reasons, today))
   mill = load(options.runs, bytes => runs.read(bytes, today))
-  text = report.text(records.map(bearing => lives.measure(bearing, mill)))
+  measured = records.map(bearing => lives.measure(bearing, mill))
+  text = report.text(measured, ranks.rank(measured))
   io.with_stdout(add => add(text)) catch e {
     fail Stop { exit_code: lost_output, message: "the report is incomplete: {e}" }
   }

@@ -32,6 +32,13 @@ fn refusal(exit_code: u8, message: Str) -> CommandResult {
 
 test "the report" with scenarios {
   expected = """
+    Failures, as plotted
+    Position  Days  Adjusted rank  Failed by then
+    A          220           1.80           17.9%
+    B          251           3.60           39.3%
+    C          271           5.40           60.7%
+    E          301           7.20           82.1%
+
     Service lives, in running days
     Position  Installed   Removed     Outcome             Days
     C         2020-01-10              still running          0
