@@ -1,4 +1,5 @@
 // Builds values for the other tests.
+import random
 import ./bearings { Bearing, Removal }
 import ./lives { Life, Outcome }
 
@@ -17,4 +18,16 @@ pub fn life(days: Size, outcome: Outcome, position: Str = "A") -> Life {
 pub fn handbook() -> List<Life> {
   [30, 49, 82, 90, 96].map(days => life(days, :failed))
     + [life(10, :removed_healthy), life(45, :running), life(100, :running)]
+}
+
+// Draws lives from a Weibull curve with a scale of 500 days. Each bearing is watched for a random
+// time of up to 1,000 days, so about half of them are still running.
+pub fn drawn_lives(slope: F64, count: Size, seed: Size) -> List<Life> {
+  var rng = random.new(u64(seed))
+  List.filled_by(count, _ => {
+    lasts = 500.0 * (-(1.0 - rng.float()).ln()).pow(1.0 / slope)
+    watched = rng.between(1, 1000)
+    if lasts >= F64(watched) { return life(watched, :running) }
+    life(lasts.ceil().to_int(0, 1000) else panic("it failed while it was watched"), :failed)
+  })
 }

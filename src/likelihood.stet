@@ -1,0 +1,61 @@
+// Finds which Weibull slopes the lives allow, since a line through a few failures can be steep by
+// luck. Ranks keep only the order of the survivors' ages, but this uses the ages themselves.
+import ./lives { Life }
+
+pub data SlopeRange { low: F64, high: F64 }
+
+// Half of the 95% point of chi-squared with one degree of freedom.
+const allowed_drop = 1.920729
+
+// Lives are whole days within 10,000 years, which keeps every answer between these slopes.
+const flattest = 1e-6
+const steepest = 1e15
+
+// These are logarithms of ages as fractions of the oldest, so that no power of one overflows.
+type Sample { ages: List<F64>, failure_ages: List<F64> }
+
+// The 95% likelihood-ratio range. The lives have to include failures at two different ages.
+pub fn slope_range(lives: [Life]) -> SlopeRange {
+  sample = Sample(lives.filter(life => life.days > 0))
+  best = boundary(flattest, steepest, slope => sample.is_rising_at(slope))
+  least = sample.log_likelihood(best) - allowed_drop
+  SlopeRange {
+    low: boundary(flattest, best, slope => sample.log_likelihood(slope) < least),
+    high: boundary(best, steepest, slope => sample.log_likelihood(slope) > least),
+  }
+}
+
+fn Sample.new(lives: [Life]) -> Sample {
+  oldest = F64(lives.map(life => life.days).max() else panic("there are failures"))
+  failures = lives.filter(life => life.outcome is :failed)
+  Sample {
+    ages: lives.map(life => (F64(life.days) / oldest).ln()),
+    failure_ages: failures.map(life => (F64(life.days) / oldest).ln()),
+  }
+}
+
+// The scale is integrated out, hence `failures - 1`. Maximizing over it instead would give
+// `failures`, and would favor steep slopes when there are few.
+fn Sample.log_likelihood(self, slope: F64) -> F64 {
+  failures = F64(@failure_ages.size)
+  exposure = @ages.sum(age => (slope * age).exp())
+  (failures - 1.0) * slope.ln() + slope * @failure_ages.sum() - failures * exposure.ln()
+}
+
+// Whether the derivative of `log_likelihood` is positive. It changes sign just once.
+fn Sample.is_rising_at(self, slope: F64) -> Bool {
+  failures = F64(@failure_ages.size)
+  mean_age = @ages.sum(age => age * (slope * age).exp()) / @ages.sum(age => (slope * age).exp())
+  (failures - 1.0) / slope + @failure_ages.sum() > failures * mean_age
+}
+
+// Bisects for the slope at which `is_below` turns false.
+fn boundary(from: F64, to: F64, is_below: fn(F64) -> Bool) -> F64 {
+  var low = from, high = to
+  while high > low * (1.0 + 1e-9) {
+    middle = (low * high).sqrt()
+    if is_below(middle) { low = middle } else { high = middle }
+  }
+
+  low
+}
