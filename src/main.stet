@@ -3,18 +3,20 @@ import cli
 import io
 import system
 import time
+import ./advice { Goal, SeasonDays, Target }
 import ./bearings
-import ./lives
-import ./ranks
 import ./reasons { Reasons }
 import ./report
 import ./runs
 import ./sheet { Problem }
+import ./study { Study, usual_season }
 
-// Works out bearings' service lives from a repair shop's records.
+// Tells early bearing failures from wear, and gives each bearing's chance of lasting a season.
 data Options {
   bearings: cli.File,    // a CSV file with the columns position, installed, removed and reason
   runs: cli.File,        // a CSV file with the columns from and to, which says when the mill ran
+  season: SeasonDays?,   // running days in the next season, if it won't be like the last year
+  target: Target = 80,   // under wear, replace a bearing whose chance is below this
   failures: List<Text>,  // a reason for removal that means the bearing had failed
   healthy: List<Text>,   // a reason for removal that means it hadn't
 }
@@ -22,6 +24,8 @@ data Options {
 Options is cli.Cli {
   bearings as "BEARINGS",
   runs as "RUNS",
+  season as "--season DAYS",
+  target as "--target PERCENT",
   failures as "--failure REASON",
   healthy as "--healthy REASON"
 }
@@ -48,8 +52,8 @@ fn run(options: Options) {
   today = time.date(Clock.now()).day_number()
   records = load(options.bearings, bytes => bearings.read(bytes, reasons, today))
   mill = load(options.runs, bytes => runs.read(bytes, today))
-  measured = records.map(bearing => lives.measure(bearing, mill))
-  text = report.text(measured, ranks.rank(measured))
+  goal = Goal { season: options.season else usual_season(mill), target: options.target }
+  text = report.text(Study(records, mill, goal))
   io.with_stdout(add => add(text)) catch e {
     fail Stop { exit_code: lost_output, message: "the report is incomplete: {e}" }
   }

@@ -30,8 +30,30 @@ fn refusal(exit_code: u8, message: Str) -> CommandResult {
   CommandResult { exit_code, stderr: "bearing-life: {message}\n" }
 }
 
+// The figures were also worked out apart from the program.
 test "the report" with scenarios {
   expected = """
+    Wear: risk rises with age
+    Replace 3 bearings whose chance of lasting the next season is below 80%.
+
+    Failed                  4
+    Removed healthy         1
+    Still installed         4
+    Last running day        2019-11-26
+    Slope (β)               7.03
+    95% range of the slope  3.75 to 18.07
+    10% fail by (B10)       201 days
+    63.2% fail by (η)       277 days
+    Next season             200 days
+    A new bearing's chance  90%
+
+    Chance of lasting the next season
+    Position  Days  Chance
+    D          200     <1%  replace
+    A          181     <1%  replace
+    B          150     <1%  replace
+    C            0     90%
+
     Failures, as plotted
     Position  Days  Adjusted rank  Failed by then
     A          220           1.80           17.9%
@@ -55,6 +77,28 @@ test "the report" with scenarios {
 
   with_mill(() => {
     expect run_command("b r") == CommandResult { stdout: expected }
+  })
+}
+
+test "the season and the target can be set" with scenarios {
+  with_mill(() => {
+    expect run_command("b r --season 50").stdout.contains(
+      "D          200     67%  replace\nA          181     79%  replace\nB          150     91%\n"
+    )
+    expect run_command("b r --season 50 --target 79").stdout.contains("Replace 1 bearing whose")
+    expect run_command("b r --season 50 --target 67").stdout.contains("No installed bearing is due")
+    expect run_command("b r --season 0")
+      == refusal(2, "--season: has to be from 1 to 366 (see --help)")
+    expect run_command("b r --target 100")
+      == refusal(2, "--target: has to be from 1 to 99 (see --help)")
+  })
+}
+
+test "one failure gives lives, but no chances" with scenarios {
+  with_mill(() => {
+    report = run_command("b r --healthy spalling --healthy wear").stdout
+    expect report.starts_with("Too few failures to fit a line\n")
+    expect report.contains("Service lives") and not report.contains("Chance")
   })
 }
 

@@ -1,15 +1,37 @@
 // The text that the command prints.
-import time
 import unicode
-import ./calendar { Day }
+import ./advice { Forecast }
 import ./lives { Life }
 import ./ranks { Point }
+import ./study { Study }
+import ./wording { date }
 
-pub fn text(lives: [Life], points: [Point]) -> Text {
-  var sections = List<Text>()
-  if not points.is_empty() { sections.push(failure_table(points)) }
-  sections.push(life_table(lives))
+pub fn text(study: Study) -> Text {
+  var sections: List<Text> = [
+    "{wording.headline(study)}\n{wording.recommendation(study)}\n",
+    unicode.format_table(wording.figures(study).map(((label, value)) => [label, value]), []),
+  ]
+
+  if not study.forecasts.is_empty() { sections.push(forecast_table(study.forecasts)) }
+  if not study.points.is_empty() { sections.push(failure_table(study.points)) }
+  sections.push(life_table(study.lives))
   sections.join("\n")
+}
+
+fn forecast_table(forecasts: [Forecast]) -> Text {
+  var rows: List<List<Text>> = [["Position", "Days", "Chance"]]
+  for forecast in forecasts {
+    var row: List<Text> = [
+      forecast.life.bearing.position,
+      "{forecast.life.days}",
+      wording.chance(forecast.chance),
+    ]
+
+    if forecast.should_replace { row.push("replace") }
+    rows.push(row)
+  }
+
+  "Chance of lasting the next season\n" + unicode.format_table(rows, [:left, :right, :right])
 }
 
 fn failure_table(points: [Point]) -> Text {
@@ -41,8 +63,6 @@ fn life_table(lives: [Life]) -> Text {
   "Service lives, in running days\n"
     + unicode.format_table(rows, [:left, :left, :left, :left, :right])
 }
-
-fn date(day: Day) -> Text { "{time.Date.from_day_number(day)}" }
 
 fn outcome(life: Life) -> Text {
   reason = life.bearing.removal?.reason else ""

@@ -1,9 +1,14 @@
 // Builds values for the other tests.
 import random
+import ./advice { Goal }
 import ./bearings { Bearing, Removal }
+import ./calendar { Calendar, Run }
 import ./lives { Life, Outcome }
+import ./study { Study }
 
-// A bearing that was installed on day 1, in a mill that never stops.
+// The samples' mill runs without a stop from day 1 through this one.
+pub const last_day = 10_000
+
 pub fn life(days: Size, outcome: Outcome, position: Str = "A") -> Life {
   removal: Removal? = match outcome {
     :failed => Removal { day: days, reason: "wear", meaning: :failure }
@@ -11,7 +16,13 @@ pub fn life(days: Size, outcome: Outcome, position: Str = "A") -> Life {
     :running => none
   }
 
-  Life { bearing: Bearing { line: 2, position, installed: 1, removal }, days, outcome }
+  installed = if outcome is :running { last_day - days + 1 } else { 1 }
+  Life { bearing: Bearing { line: 2, position, installed, removal }, days, outcome }
+}
+
+pub fn study_of(lives: [Life]) -> Study {
+  mill = Calendar([Run { first: 1, last: last_day }])
+  Study(lives.map(each => each.bearing), mill, Goal { season: 200, target: 80 })
 }
 
 // The worked example of suspensions in chapter 2 of Abernethy's New Weibull Handbook.

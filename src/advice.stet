@@ -1,0 +1,47 @@
+// Decides what the fit says about age, and which bearings to replace.
+import ./likelihood { SlopeRange }
+import ./lives { Life }
+import ./weibull { Line }
+
+pub type Trend = early_failures | unclear | wear
+
+pub data Fit { line: Line, slopes: SlopeRange }
+
+// A chance, rounded down. The advice goes by the same number that the shop is shown.
+pub type Percent = Int where 0 <= it <= 99
+
+pub type Target = Int where 1 <= it <= 99, "has to be from 1 to 99"
+pub type SeasonDays = Int where 1 <= it <= 366, "has to be from 1 to 366"
+
+// The shop wants each bearing to have at least `target` chances in 100 of lasting the season.
+pub data Goal { season: SeasonDays, target: Target }
+
+// What to expect of an installed bearing.
+pub data Forecast { life: Life, chance: Percent, should_replace: Bool }
+
+// Risk rises with age if the slope is above 1, and falls if it's below.
+pub fn Fit.trend(self) -> Trend {
+  if @line.slope > 1.0 and @slopes.low > 1.0 { return :wear }
+  if @line.slope < 1.0 and @slopes.high < 1.0 { return :early_failures }
+  :unclear
+}
+
+// The chance that a bearing of this age lasts the season. It's never 100, since nothing is certain.
+pub fn Fit.chance(self, age: Size, goal: Goal) -> Percent {
+  percent = (@line.chance(age, goal.season) * 100.0).floor().to_int(0, 100)
+    else panic("a chance is from 0 to 1")
+  min(percent, 99)
+}
+
+pub fn Fit.forecast(self, life: Life, goal: Goal) -> Forecast {
+  claim result.life == life and result.chance == @chance(life.days, goal)
+  claim result.should_replace
+    == (@trend() is :wear and result.chance < goal.target and result.chance < @chance(0, goal))
+
+  // A bearing isn't thrown away if age does no harm, or if it's still new.
+  claim if result.should_replace { @line.slope > 1.0 and @slopes.low > 1.0 and life.days > 0 }
+
+  chance = @chance(life.days, goal)
+  new_is_better = @trend() is :wear and @chance(0, goal) > chance
+  Forecast { life, chance, should_replace: new_is_better and chance < goal.target }
+}

@@ -1,0 +1,64 @@
+// Takes the records through every step, to all that the report and the plot show.
+import ./advice { Fit, Forecast, Goal, SeasonDays }
+import ./bearings { Bearing }
+import ./calendar { Calendar, Day }
+import ./likelihood
+import ./lives { Life }
+import ./ranks { Point }
+import ./weibull
+
+// With too few failures, there's no fit and there are no forecasts. Otherwise each installed
+// bearing has one, and the poorest chance comes first.
+pub type Study {
+  pub readonly goal: Goal,
+  pub readonly last_running_day: Day,
+  pub readonly lives: List<Life>,
+  pub readonly points: List<Point>,
+  pub readonly fit: Fit?,
+  pub readonly forecasts: List<Forecast>,
+}
+  claim every forecast in @forecasts {
+    if forecast.should_replace {
+      @fit is some(fit) and fit.line.slope > 1.0 and fit.slopes.low > 1.0
+    }
+  }
+
+pub fn Study.new(records: [Bearing], mill: Calendar, goal: Goal) -> Study {
+  claim result.lives.size == records.size
+  claim every at in 0..records.size { lives.is_life_of(result.lives[at], records[at], mill) }
+  claim result.points.size == result.lives.count(life => life.outcome is :failed and life.days > 0)
+  claim every point in result.points { result.lives.has(point.life) }
+  claim every life in result.lives {
+    if life.outcome is :failed and life.days > 0 {
+      any point in result.points { point.life == life }
+    }
+  }
+
+  claim every life in result.lives {
+    if life.outcome is :running and result.fit is not none {
+      any forecast in result.forecasts { forecast.life == life }
+    }
+  }
+
+  measured = records.map(bearing => lives.measure(bearing, mill))
+  points = ranks.rank(measured)
+  fit = weibull.fit(points).map(line => Fit { line, slopes: likelihood.slope_range(measured) })
+  forecasts: List<Forecast> = if fit is some(found) {
+    forecast_all(measured, found, goal)
+  } else {
+    []
+  }
+
+  Study { goal, last_running_day: mill.last, lives: measured, points, fit, forecasts }
+}
+
+fn forecast_all(measured: [Life], fit: Fit, goal: Goal) -> List<Forecast> {
+  measured
+    .filter(life => life.outcome is :running)
+    .map(life => fit.forecast(life, goal))
+    .sorted_by(forecast => (forecast.chance, -forecast.life.days))
+}
+
+// Takes the next season to be like the last year of the record. That holds one season's worth of
+// days, whether the record ends in the middle of a season or a season runs over New Year.
+pub fn usual_season(mill: Calendar) -> SeasonDays { mill.running_days(mill.last - 364, mill.last) }

@@ -1,0 +1,67 @@
+import ./advice { Trend }
+import ./bearings { Removal }
+import ./calendar { Run }
+import ./lives { Outcome }
+import ./samples { life }
+
+type Age = Int where 0 <= it <= 400
+type Pause = Int where 0 <= it <= 500
+
+test "the next season is like the last year" {
+  runs = [Run { first: 100, last: 299 }, Run { first: 465, last: each(500, 664) }]
+  expect usual_season(Calendar(runs)) == 200
+  expect usual_season(Calendar([Run { first: 0, last: 9999 }])) == 365
+}
+
+test "wear is seldom seen where age makes no difference" {
+  (slope, count) = (each(0.7, 1.0), each(8, 40))
+  false_alarms = List.filled_by(300, seed => seed).count(seed => {
+    samples.study_of(samples.drawn_lives(slope, count, seed)).fit?.trend() == :wear
+  })
+
+  expect false_alarms <= 15
+}
+
+test "plain wear and plain early failures are told apart" {
+  seed = each(0..20)
+  expect samples.study_of(samples.drawn_lives(3.0, 60, seed)).fit?.trend() == :wear
+
+  // One draw happens to have few very short lives. Its slopes run from 0.60 to 1.01.
+  expected: Trend = if seed == 5 { :unclear } else { :early_failures }
+  expect samples.study_of(samples.drawn_lives(0.5, 60, seed)).fit?.trend() == expected
+}
+
+test "a bad batch doesn't condemn the bearings that outlived it" {
+  batch = [50, 51, 52].map(days => life(days, :failed))
+  study = samples.study_of(batch + List.filled(30, life(1000, :running)))
+  expect study.forecasts.size == 30
+  expect not study.forecasts.any(forecast => forecast.should_replace)
+}
+
+test "a stop of any length changes no result" (drawn: List<(Age, Outcome)>, at: Age, pause: Pause) {
+  steady = samples.study_of(drawn.map(((days, outcome)) => life(days, outcome)))
+  paused = Study(
+    steady.lives.map(each => delayed(each.bearing, at, pause)),
+    Calendar([
+      Run { first: -1, last: at },
+      Run { first: at + pause + 1, last: samples.last_day + pause },
+    ]),
+    steady.goal,
+  )
+
+  expect paused.lives.map(each => each.days) == drawn.map(((days, _)) => days)
+  expect paused.fit == steady.fit
+  expect paused.forecasts.map(each => (each.chance, each.should_replace))
+    == steady.forecasts.map(each => (each.chance, each.should_replace))
+}
+
+// The same bearing, had the mill stood for `pause` days after day `at`.
+fn delayed(bearing: Bearing, at: Int, pause: Int) -> Bearing {
+  Bearing {
+    ..bearing,
+    installed: bearing.installed + if bearing.installed > at { pause } else { 0 },
+    removal: bearing.removal.map(removal => {
+      Removal { ..removal, day: removal.day + if removal.day > at { pause } else { 0 } }
+    }),
+  }
+}

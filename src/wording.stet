@@ -1,0 +1,63 @@
+// The words that the report and the plot share.
+import time
+import ./advice { Percent }
+import ./calendar { Day }
+import ./study { Study }
+
+pub fn date(day: Day) -> Text { "{time.Date.from_day_number(day)}" }
+
+pub fn chance(percent: Percent) -> Text {
+  if percent == 0 { "<1%" } else { "{percent}%" }
+}
+
+pub fn headline(study: Study) -> Str {
+  match study.fit?.trend() {
+    some(:wear) => "Wear: risk rises with age"
+    some(:early_failures) => "Early failures: risk falls with age"
+    some(:unclear) => "No clear link between age and risk"
+    none => "Too few failures to fit a line"
+  }
+}
+
+pub fn recommendation(study: Study) -> Text {
+  fit = study.fit
+    else return "A line needs failures at two different ages, so no chances are given."
+  match fit.trend() {
+    :wear => replacements(study)
+    :early_failures =>
+      "Don't replace bearings for their age. Look at mounting, alignment and lubrication."
+    :unclear => "These records give no reason to replace a bearing for its age."
+  }
+}
+
+fn replacements(study: Study) -> Text {
+  count = study.forecasts.count(forecast => forecast.should_replace)
+  if count == 0 {
+    return "No installed bearing is due for replacement before the next season."
+  }
+
+  "Replace {count.with_noun("bearing", "bearings")} whose chance of lasting the next season"
+    + " is below {study.goal.target}%."
+}
+
+// Labels and their values.
+pub fn figures(study: Study) -> List<(Text, Text)> {
+  var found: List<(Text, Text)> = [
+    ("Failed", "{study.lives.count(life => life.outcome is :failed)}"),
+    ("Removed healthy", "{study.lives.count(life => life.outcome is :removed_healthy)}"),
+    ("Still installed", "{study.lives.count(life => life.outcome is :running)}"),
+    ("Last running day", date(study.last_running_day)),
+  ]
+
+  fit = study.fit else return found
+  found + [
+    ("Slope (β)", fit.line.slope.to_fixed(2)),
+    ("95% range of the slope", "{fit.slopes.low.to_fixed(2)} to {fit.slopes.high.to_fixed(2)}"),
+    ("10% fail by (B10)", days(fit.line.age_at(0.1))),
+    ("63.2% fail by (η)", days(fit.line.scale)),
+    ("Next season", study.goal.season.with_noun("day", "days")),
+    ("A new bearing's chance", chance(fit.chance(0, study.goal))),
+  ]
+}
+
+fn days(age: F64) -> Text { "{age.to_fixed(if age < 10.0 { 1 } else { 0 })} days" }
