@@ -35,6 +35,7 @@ test "the report" with scenarios {
   expected = """
     Wear: risk rises with age
     Replace 3 bearings whose chance of lasting the next season is below 80%.
+    Caution: The line rests on only 4 failures, so the chances are rough.
 
     Failed                  4
     Removed healthy         1

@@ -1,14 +1,16 @@
 // The text that the command prints.
 import unicode
 import ./advice { Forecast }
+import ./cautions
 import ./lives { Life }
 import ./ranks { Point }
 import ./study { Study }
 import ./wording { date }
 
 pub fn text(study: Study) -> Text {
+  doubts = cautions.list(study).map(caution => "Caution: {caution}\n").join("")
   var sections: List<Text> = [
-    "{wording.headline(study)}\n{wording.recommendation(study)}\n",
+    "{wording.headline(study)}\n{wording.recommendation(study)}\n{doubts}",
     unicode.format_table(wording.figures(study).map(((label, value)) => [label, value]), []),
   ]
 

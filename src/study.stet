@@ -1,7 +1,7 @@
 // Takes the records through every step, to all that the report and the plot show.
 import ./advice { Fit, Forecast, Goal, SeasonDays }
 import ./bearings { Bearing }
-import ./calendar { Calendar, Day }
+import ./calendar { Calendar }
 import ./likelihood
 import ./lives { Life }
 import ./ranks { Point }
@@ -11,7 +11,7 @@ import ./weibull
 // bearing has one, and the poorest chance comes first.
 pub type Study {
   pub readonly goal: Goal,
-  pub readonly last_running_day: Day,
+  pub readonly mill: Calendar,
   pub readonly lives: List<Life>,
   pub readonly points: List<Point>,
   pub readonly fit: Fit?,
@@ -49,7 +49,7 @@ pub fn Study.new(records: [Bearing], mill: Calendar, goal: Goal) -> Study {
     []
   }
 
-  Study { goal, last_running_day: mill.last, lives: measured, points, fit, forecasts }
+  Study { goal, mill, lives: measured, points, fit, forecasts }
 }
 
 fn forecast_all(measured: [Life], fit: Fit, goal: Goal) -> List<Forecast> {

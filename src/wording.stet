@@ -46,7 +46,7 @@ pub fn figures(study: Study) -> List<(Text, Text)> {
     ("Failed", "{study.lives.count(life => life.outcome is :failed)}"),
     ("Removed healthy", "{study.lives.count(life => life.outcome is :removed_healthy)}"),
     ("Still installed", "{study.lives.count(life => life.outcome is :running)}"),
-    ("Last running day", date(study.last_running_day)),
+    ("Last running day", date(study.mill.last)),
   ]
 
   fit = study.fit else return found

@@ -1,0 +1,58 @@
+// Reasons to doubt a study, although its records could be read.
+import ./calendar { Day }
+import ./study { Study }
+import ./wording { date }
+
+// An off-season lasts four to six months. A much longer stop is likelier to be a missing season.
+const longest_usual_stop = 240
+
+const enough_failures = 10
+
+pub fn list(study: Study) -> List<Text> {
+  var found = long_stops(study).map(((first, last)) => {
+    "No running days are listed from {date(first)} to {date(last)}."
+      + " If the mill ran then, the lives are too short."
+  })
+
+  unranked = study.lives.count(life => life.outcome is :failed and life.days == 0)
+  if unranked > 0 {
+    found.push(
+      "{unranked.with_noun("bearing", "bearings")} failed with no running days, and can't be plotted."
+    )
+  }
+
+  fit = study.fit else return found
+  if study.points.size < enough_failures {
+    found.push("The line rests on only {study.points.size} failures, so the chances are rough.")
+  }
+
+  if not (fit.slopes.low <= fit.line.slope <= fit.slopes.high) {
+    found.push(
+      "The line's slope is outside the range that the lives allow, so don't rely on the chances."
+        + " There may be a bad batch, or more than one cause."
+    )
+  }
+
+  if fit.chance(0, study.goal) < study.goal.target {
+    found.push("Even a new bearing falls short of the {study.goal.target}% target.")
+  }
+
+  found
+}
+
+// The first and last days of each long stop that the bearings' dates reach into or across.
+fn long_stops(study: Study) -> List<(Day, Day)> {
+  var idle_from: Int = study.lives.map(life => life.bearing.installed).min() else return []
+  var stops = List<(Day, Day)>()
+  for run in study.mill.runs.sorted_by(each => each.first) {
+    if run.first - idle_from > longest_usual_stop { stops.push((idle_from, run.first - 1)) }
+    idle_from = max(idle_from, run.last + 1)
+  }
+
+  last_change = study.lives.map(life => life.bearing.removal?.day else life.bearing.installed).max()
+  if last_change is some(latest) and latest + 1 - idle_from > longest_usual_stop {
+    stops.push((idle_from, latest))
+  }
+
+  stops
+}
