@@ -22,8 +22,10 @@ pub fn fit(points: [Point]) -> Line? {
 
 pub fn Line.height_at(self, days: F64) -> F64 { @slope * (days / @scale).ln() }
 
+pub fn Line.age_at_height(self, level: F64) -> F64 { @scale * (level / @slope).exp() }
+
 // The age by which this share of bearings has failed.
-pub fn Line.age_at(self, share: F64) -> F64 { @scale * (height(share) / @slope).exp() }
+pub fn Line.age_at(self, share: F64) -> F64 { @age_at_height(height(share)) }
 
 // The chance, from 0 to 1, that a bearing which has lasted `age` days lasts `more` days beyond
 // that.
