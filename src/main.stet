@@ -5,6 +5,7 @@ import system
 import time
 import ./advice { Goal, SeasonDays, Target }
 import ./bearings
+import ./plot
 import ./reasons { Reasons }
 import ./report
 import ./runs
@@ -15,6 +16,7 @@ import ./study { Study, usual_season }
 data Options {
   bearings: cli.File,    // a CSV file with the columns position, installed, removed and reason
   runs: cli.File,        // a CSV file with the columns from and to, which says when the mill ran
+  out: cli.File?,        // save the plot here, as SVG
   season: SeasonDays?,   // running days in the next season, if it won't be like the last year
   target: Target = 80,   // under wear, replace a bearing whose chance is below this
   failures: List<Text>,  // a reason for removal that means the bearing had failed
@@ -24,6 +26,7 @@ data Options {
 Options is cli.Cli {
   bearings as "BEARINGS",
   runs as "RUNS",
+  out as "-o --out FILE",
   season as "--season DAYS",
   target as "--target PERCENT",
   failures as "--failure REASON",
@@ -44,6 +47,19 @@ fn load<T: Owned>(file: cli.File, parse: fn([u8]) -> T fails Problem) -> T {
   }
 }
 
+fn save_plot(study: Study, out: cli.File, options: Options) {
+  {
+    if io.is_same_file(out.path(), options.bearings.path())
+        or io.is_same_file(out.path(), options.runs.path()) {
+      fail Stop { exit_code: bad_command, message: "the plot would overwrite {out.text()}" }
+    }
+
+    io.save_or_print(out.path(), add => add(plot.draw(study)))
+  } catch io.Error(e) {
+    fail Stop { exit_code: lost_output, message: "the plot wasn't saved: {e}" }
+  }
+}
+
 fn run(options: Options) {
   reasons = Reasons(options.failures, options.healthy) catch e {
     fail Stop { exit_code: bad_command, message: "\"{e.reason}\" is both --failure and --healthy" }
@@ -53,8 +69,9 @@ fn run(options: Options) {
   records = load(options.bearings, bytes => bearings.read(bytes, reasons, today))
   mill = load(options.runs, bytes => runs.read(bytes, today))
   goal = Goal { season: options.season else usual_season(mill), target: options.target }
-  text = report.text(Study(records, mill, goal))
-  io.with_stdout(add => add(text)) catch e {
+  study = Study(records, mill, goal)
+  if options.out is some(out) { save_plot(study, out, options) }
+  io.with_stdout(add => add(report.text(study))) catch e {
     fail Stop { exit_code: lost_output, message: "the report is incomplete: {e}" }
   }
 }

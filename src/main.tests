@@ -1,5 +1,7 @@
 // These tests run the real main on a simulated machine.
-import server/scenarios { CommandResult, run_command, start_command, write_file }
+import server/scenarios {
+  CommandResult, check_all_or_nothing, read_file, run_command, start_command, write_file,
+}
 
 // Two seasons of 200 days, with a stop of 10 days for rain in the second.
 const sample_runs = """
@@ -120,6 +122,29 @@ test "a file that's missing or wrong is named" with scenarios {
     expect run_command("b x") == refusal(2, `"x": no such file or folder`)
     write_file("r", "from,to\n2018-05-01,2918-11-16\n")
     expect run_command("b r") == refusal(1, "r:2: 2918-11-16 is in the future")
+  })
+}
+
+test "the plot is saved, and the report is still printed" with scenarios {
+  with_mill(() => {
+    expect run_command("b r -o p.svg") == run_command("b r")
+    expect (read_file("p.svg") else "").count("<circle class='failure") == 4
+    expect run_command("b r -o nowhere/p.svg").exit_code == 3
+  })
+}
+
+test "the plot never replaces the records" with scenarios {
+  name = each("b", "./r")
+  with_mill(() => {
+    expect run_command("b r -o {name}") == refusal(2, "the plot would overwrite {name}")
+    expect read_file("b") == sample_bearings and read_file("r") == sample_runs
+  })
+}
+
+test "whatever fails, the plot is the old one or the whole new one" with scenarios {
+  with_mill(() => {
+    write_file("p.svg", "last year's")
+    check_all_or_nothing("b r -o p.svg")
   })
 }
 

@@ -1,0 +1,49 @@
+// Lays out the SVG page.
+import markup
+import ./cautions
+import ./chart
+import ./paper
+import ./study { Study }
+import ./svg
+import ./wording
+
+const width = 1120.0
+const margin = 32.0
+const chart_left = margin + 96.0
+const side_left = chart_left + paper.width + 44.0
+const side_width = width - margin - side_left
+const row_height = 22.0
+
+pub fn draw(study: Study) -> Text {
+  title = "Bearing life on Weibull paper"
+  var parts: List<Html> = [
+    svg.text("quiet", margin, 38.0, title),
+    svg.text("headline", margin, 70.0, wording.headline(study)),
+    svg.text("lead", margin, 96.0, wording.recommendation(study)),
+  ]
+
+  var y = 120.0
+  for caution in cautions.list(study) {
+    parts.push(svg.text("caution", margin, y, "Caution: {caution}"))
+    y += 19.0
+  }
+
+  y += 8.0
+  parts.push(svg.group(chart_left, y, chart.draw(study)))
+  parts.push(svg.group(side_left, y + 10.0, side_panel(study)))
+  y += chart.height
+  svg.document(width, y + margin, title, parts)
+}
+
+fn side_panel(study: Study) -> List<Html> {
+  var parts = List<Html>(), y = 0.0
+  for (label, value) in wording.figures(study) {
+    parts.push(svg.text("quiet", 0.0, y, label))
+    parts.push(svg.text("strong end", side_width, y, value))
+    parts.push(svg.line("minor", 0.0, y + 7.0, side_width, y + 7.0))
+    y += row_height
+  }
+
+  parts.push(svg.group(0.0, y + row_height, chart.key(study, side_width)))
+  parts
+}

@@ -1,0 +1,28 @@
+<style>
+text { font: 13px Helvetica, Arial, sans-serif; fill: #22272b }
+.page { fill: #fff }
+.headline { font-size: 26px; font-weight: bold }
+.heading { font-size: 15px; font-weight: bold }
+.lead { font-size: 15px }
+.quiet { fill: #5c666e }
+.small { font-size: 11px }
+.strong { font-weight: bold }
+.middle { text-anchor: middle }
+.end { text-anchor: end }
+.caution { fill: #8a5200 }
+.paper { fill: #fbfcf7; stroke: #6f8a78 }
+.minor { stroke: #e3ebe0 }
+.major { stroke: #bfd0c1 }
+.fit { stroke: #22272b; stroke-width: 2 }
+.beyond { stroke: #22272b; stroke-width: 1.2; stroke-dasharray: 5 4 }
+.steady { stroke: #7d8890; stroke-width: 1.6; stroke-dasharray: 0.1 5; stroke-linecap: round }
+.running { stroke: #23708f; stroke-width: 1.5 }
+.removed_healthy { stroke: #7d8890; stroke-width: 1.5 }
+circle { stroke: #fff }
+.cause0 { fill: #c8441b }
+.cause1 { fill: #0b62a8 }
+.cause2 { fill: #e0a010 }
+.cause3 { fill: #0a8f6b }
+.cause4 { fill: #b8609c }
+.other { fill: #5c666e }
+</style>

@@ -1,0 +1,62 @@
+// The few shapes that the plot is made of. Their looks are in style.html, by class.
+import markup
+import unicode
+
+const style: Html = embed "style.html"
+
+pub fn document(width: F64, height: F64, title: Str, parts: [Html]) -> Text {
+  page: Html = """
+    <svg xmlns="http://www.w3.org/2000/svg" width="{px(width)}" height="{px(height)}" viewBox="0 0 {px(width)} {px(height)}">
+    <title>{title}</title>
+    {style}{box("page", 0.0, 0.0, width, height)}{parts}</svg>
+
+    """
+
+  page.xml()
+}
+
+fn px(length: F64) -> Text { "{length.round_to(1)}" }
+
+pub fn group(x: F64, y: F64, parts: [Html]) -> Html {
+  "<g transform='translate({px(x)} {px(y)})'>\n{parts}</g>\n"
+}
+
+// A browser shows the tip when the pointer rests on the shape.
+pub fn with_tip(tip: Str, shape: Html) -> Html { "<g><title>{tip}</title>{shape}</g>\n" }
+
+pub fn line(class: Str, x1: F64, y1: F64, x2: F64, y2: F64) -> Html {
+  "<line class='{class}' x1='{px(x1)}' y1='{px(y1)}' x2='{px(x2)}' y2='{px(y2)}'/>\n"
+}
+
+pub fn box(class: Str, x: F64, y: F64, width: F64, height: F64) -> Html {
+  "<rect class='{class}' x='{px(x)}' y='{px(y)}' width='{px(width)}' height='{px(height)}'/>\n"
+}
+
+pub fn dot(class: Str, x: F64, y: F64) -> Html {
+  "<circle class='{class}' cx='{px(x)}' cy='{px(y)}' r='4.5'/>\n"
+}
+
+pub fn text(class: Str, x: F64, y: F64, words: Str) -> Html {
+  "<text class='{class}' x='{px(x)}' y='{px(y)}'>{words}</text>\n"
+}
+
+// Reads upward.
+pub fn upright_text(class: Str, x: F64, y: F64, words: Str) -> Html {
+  "<text class='{class}' transform='translate({px(x)} {px(y)}) rotate(-90)'>{words}</text>\n"
+}
+
+// Squeezes a name that looks too long for its room. If it were cut, two names might read the same.
+pub fn fitted_text(x: F64, y: F64, room: F64, words: Str) -> Html {
+  letter_width = if words == words.upper_ascii() { 8.5 } else { 6.8 }
+  if F64(unicode.display_width(words)) * letter_width <= room { return text("name", x, y, words) }
+  """
+    <text class='name' x='{px(x)}' y='{px(y)}' textLength='{px(room)}' lengthAdjust='spacingAndGlyphs'>{words}</text>
+
+    """
+}
+
+test "only a long name is squeezed" {
+  expect fitted_text(1.0, 2.25, 100.0, "A & B").text()
+    == "<text class='name' x='1' y='2.3'>A &amp; B</text>\n"
+  expect fitted_text(1.0, 2.0, 100.0, "a".repeat(20)).text().contains("textLength='100'")
+}
