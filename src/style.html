@@ -18,6 +18,10 @@ text { font: 13px Helvetica, Arial, sans-serif; fill: #22272b }
 .steady { stroke: #7d8890; stroke-width: 1.6; stroke-dasharray: 0.1 5; stroke-linecap: round }
 .running { stroke: #23708f; stroke-width: 1.5 }
 .removed_healthy { stroke: #7d8890; stroke-width: 1.5 }
+.track { fill: #e9edf0 }
+.keep { fill: #6ba3b9 }
+.replace { fill: #c8441b }
+.target { stroke: #22272b }
 circle { stroke: #fff }
 .cause0 { fill: #c8441b }
 .cause1 { fill: #0b62a8 }
