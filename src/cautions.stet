@@ -1,7 +1,7 @@
 // Reasons to doubt a study, although its records could be read.
 import ./calendar { Day }
 import ./study { Study }
-import ./wording { date }
+import ./wording { counted, date }
 
 // An off-season lasts four to six months. A much longer stop is likelier to be a missing season.
 const longest_usual_stop = 240
@@ -16,9 +16,7 @@ pub fn list(study: Study) -> List<Text> {
 
   unranked = study.lives.count(life => life.outcome is :failed and life.days == 0)
   if unranked > 0 {
-    found.push(
-      "{unranked.with_noun("bearing", "bearings")} failed with no running days, and can't be plotted."
-    )
+    found.push("{counted(unranked, "bearing")} failed with no running days, and can't be plotted.")
   }
 
   fit = study.fit else return found

@@ -7,6 +7,7 @@ import ./sheet
 import ./study { Study }
 import ./svg
 import ./weibull { Line }
+import ./wording
 
 // From the top of the frame to below the strips of bearings that haven't failed.
 pub const height = paper.height + 100.0
@@ -93,7 +94,7 @@ fn strip(frame: Paper, lives: [Life], outcome: Outcome, label: Str, top: F64) ->
 }
 
 fn tip(life: Life) -> Text {
-  "{life.bearing.position}: {life.days.with_noun("day", "days")}"
+  "{life.bearing.position}: {wording.counted(life.days, "day")}"
 }
 
 fn cause(point: Point) -> Text {
@@ -131,7 +132,7 @@ pub fn key(study: Study, width: F64) -> List<Html> {
     for (class, label) in [
       ("fit", "Fitted line"),
       ("beyond", "The fit, beyond the failures"),
-      ("steady", "Slope 1: steeper than this is wear"),
+      ("steady", "Slope 1: constant risk"),
     ] {
       entries.push((svg.line(class, 0.0, -4.0, 24.0, -4.0), label))
     }

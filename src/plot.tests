@@ -46,7 +46,13 @@ test "each installed bearing has a row, with its own chance and advice" {
     (_, some(rest)) = page.cut_text(">{forecast.life.bearing.position}</text>") else panic("a row")
     row = rest.cut_text("</g>").0
     expect row.contains(">{wording.chance(forecast.chance)}<")
-    expect row.contains("width='{(1.6 * F64(forecast.chance)).round_to(1)}'")
+    expect row.contains("width='{(1.5 * F64(forecast.chance)).round_to(1)}'")
     expect row.contains(">replace<") == forecast.should_replace
   }
+}
+
+test "long names get a single column, and aren't squeezed" {
+  name = "Mancal do rolo superior do terno 4, lado do acionamento"
+  page = draw(study_of(samples.handbook() + [life(1200, :running, name)]))
+  expect page.contains(name) and page.contains(">1200 days<") and not page.contains("textLength")
 }

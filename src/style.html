@@ -23,9 +23,9 @@ text { font: 13px Helvetica, Arial, sans-serif; fill: #22272b }
 .replace { fill: #c8441b }
 .target { stroke: #22272b }
 circle { stroke: #fff }
-.cause0 { fill: #c8441b }
-.cause1 { fill: #0b62a8 }
-.cause2 { fill: #e0a010 }
+.cause0 { fill: #0b62a8 }
+.cause1 { fill: #e09a10 }
+.cause2 { fill: #7a4a2b }
 .cause3 { fill: #0a8f6b }
 .cause4 { fill: #b8609c }
 .other { fill: #5c666e }

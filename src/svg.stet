@@ -45,10 +45,14 @@ pub fn upright_text(class: Str, x: F64, y: F64, words: Str) -> Html {
   "<text class='{class}' transform='translate({px(x)} {px(y)}) rotate(-90)'>{words}</text>\n"
 }
 
+// An estimate, since the viewer chooses the font.
+pub fn text_width(words: Str) -> F64 {
+  F64(unicode.display_width(words)) * if words == words.upper_ascii() { 8.5 } else { 6.8 }
+}
+
 // Squeezes a name that looks too long for its room. If it were cut, two names might read the same.
 pub fn fitted_text(x: F64, y: F64, room: F64, words: Str) -> Html {
-  letter_width = if words == words.upper_ascii() { 8.5 } else { 6.8 }
-  if F64(unicode.display_width(words)) * letter_width <= room { return text("name", x, y, words) }
+  if text_width(words) <= room { return text("name", x, y, words) }
   """
     <text class='name' x='{px(x)}' y='{px(y)}' textLength='{px(room)}' lengthAdjust='spacingAndGlyphs'>{words}</text>
 

@@ -36,7 +36,7 @@ fn replacements(study: Study) -> Text {
     return "No installed bearing is due for replacement before the next season."
   }
 
-  "Replace {count.with_noun("bearing", "bearings")} whose chance of lasting the next season"
+  "Replace {counted(count, "bearing")} whose chance of lasting the next season"
     + " is below {study.goal.target}%."
 }
 
@@ -55,9 +55,14 @@ pub fn figures(study: Study) -> List<(Text, Text)> {
     ("95% range of the slope", "{fit.slopes.low.to_fixed(2)} to {fit.slopes.high.to_fixed(2)}"),
     ("10% fail by (B10)", days(fit.line.age_at(0.1))),
     ("63.2% fail by (η)", days(fit.line.scale)),
-    ("Next season", study.goal.season.with_noun("day", "days")),
+    ("Next season", counted(study.goal.season, "day")),
     ("A new bearing's chance", chance(fit.chance(0, study.goal))),
   ]
+}
+
+// Has no comma between thousands, which a Brazilian would read as a decimal mark.
+pub fn counted(count: Int, noun: Str) -> Text {
+  if count == 1 { "1 {noun}" } else { "{count} {noun}s" }
 }
 
 fn days(age: F64) -> Text { "{age.to_fixed(if age < 10.0 { 1 } else { 0 })} days" }
