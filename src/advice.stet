@@ -1,11 +1,12 @@
 // Decides what the fit says about age, and which bearings to replace.
-import ./likelihood { SlopeRange }
+import ./likelihood { Estimate, SlopeRange }
 import ./lives { Life }
 import ./weibull { Line }
 
 pub type Trend = early_failures | unclear | wear
 
-pub data Fit { line: Line, slopes: SlopeRange }
+pub type Method = ranks | likelihood
+pub data Fit { line: Line, slopes: SlopeRange, method: Method }
 
 // A chance, rounded down. The advice goes by the same number that the shop is shown.
 pub type Percent = Int where 0 <= it <= 99
@@ -18,6 +19,17 @@ pub data Goal { season: SeasonDays, target: Target }
 
 // What to expect of an installed bearing.
 pub data Forecast { life: Life, chance: Percent, should_replace: Bool }
+
+// Takes the line through the ranks, unless the lives rule out its slope. Three early failures that
+// are days apart make a steep line, by which bearings that have run for years would have no chance.
+pub fn choose_fit(through_ranks: Line, estimate: Estimate) -> Fit {
+  slopes = estimate.slopes
+  if slopes.low <= through_ranks.slope <= slopes.high {
+    Fit { line: through_ranks, slopes, method: :ranks }
+  } else {
+    Fit { line: estimate.line, slopes, method: :likelihood }
+  }
+}
 
 // Risk rises with age if the slope is above 1, and falls if it's below.
 pub fn Fit.trend(self) -> Trend {

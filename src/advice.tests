@@ -3,7 +3,7 @@ import ./samples { life }
 const goal = Goal { season: 200, target: 80 }
 
 fn fit_with(slope: F64, low: F64, high: F64, scale: F64 = 1000.0) -> Fit {
-  Fit { line: Line { slope, scale }, slopes: SlopeRange { low, high } }
+  Fit { line: Line { slope, scale }, slopes: SlopeRange { low, high }, method: :ranks }
 }
 
 fn advise(fit: Fit, age: Size) -> (Percent, Bool) {

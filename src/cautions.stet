@@ -24,14 +24,14 @@ pub fn list(study: Study) -> List<Text> {
     found.push("The line rests on only {study.points.size} failures, so the chances are rough.")
   }
 
-  if not (fit.slopes.low <= fit.line.slope <= fit.slopes.high) {
+  if fit.method is :likelihood {
     found.push(
-      "The line's slope is outside the range that the lives allow, so don't rely on the chances."
-        + " There may be a bad batch, or more than one cause."
+      "A line through the points doesn't agree with all the lives, so this one is fitted by likelihood."
+        + " Look for a bad batch, or a second cause."
     )
   }
 
-  if fit.chance(0, study.goal) < study.goal.target {
+  if fit.trend() is :wear and fit.chance(0, study.goal) < study.goal.target {
     found.push("Even a new bearing falls short of the {study.goal.target}% target.")
   }
 

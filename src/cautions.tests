@@ -34,8 +34,12 @@ test "a failure that can't be plotted is mentioned" {
 test "a line that the survivors contradict isn't trusted" {
   batch = [50, 51, 52].map(days => life(days, :failed))
   found = list(study_of(batch + List.filled(30, life(1000, :running))))
-  expect found.size == 3
+  expect found.size == 2
   expect found[0] == "The line rests on only 3 failures, so the chances are rough."
-  expect found[1].starts_with("The line's slope is outside the range that the lives allow")
-  expect found[2] == "Even a new bearing falls short of the 80% target."
+  expect found[1].starts_with("A line through the points doesn't agree with all the lives")
+}
+
+test "it's said when replacing can't reach the target" {
+  worn = List.filled_by(10, at => life(100 + 10 * at, :failed))
+  expect list(study_of(worn)) == ["Even a new bearing falls short of the 80% target."]
 }

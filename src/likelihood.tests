@@ -1,5 +1,7 @@
 import ./samples { life }
 
+fn slope_range(lives: [Life]) -> SlopeRange { estimate(lives).slopes }
+
 // The expected ends come from integrating the plain Weibull likelihood numerically.
 test "the handbook's example" {
   range = slope_range(samples.handbook())
@@ -16,6 +18,13 @@ test "the range holds the true slope about 95 times in 100" {
   }
 
   expect 273 <= held <= 296
+}
+
+test "the likeliest line is near the curve that the lives were drawn from" {
+  slope = each(0.8, 1.0, 3.0)
+  line = estimate(samples.drawn_lives(slope, 4000, 1)).line
+  expect line.slope.is_near(slope, 0.05 * slope)
+  expect line.scale.is_near(500.0, 25.0)
 }
 
 test "old survivors rule out a steep slope" {

@@ -42,7 +42,7 @@ pub fn Study.new(records: [Bearing], mill: Calendar, goal: Goal) -> Study {
 
   measured = records.map(bearing => lives.measure(bearing, mill))
   points = ranks.rank(measured)
-  fit = weibull.fit(points).map(line => Fit { line, slopes: likelihood.slope_range(measured) })
+  fit = weibull.fit(points).map(line => advice.choose_fit(line, likelihood.estimate(measured)))
   forecasts: List<Forecast> = if fit is some(found) {
     forecast_all(measured, found, goal)
   } else {

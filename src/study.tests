@@ -34,7 +34,8 @@ test "plain wear and plain early failures are told apart" {
 test "a bad batch doesn't condemn the bearings that outlived it" {
   batch = [50, 51, 52].map(days => life(days, :failed))
   study = samples.study_of(batch + List.filled(30, life(1000, :running)))
-  expect study.forecasts.size == 30
+  expect study.fit?.trend() == :early_failures
+  expect study.forecasts.size == 30 and study.forecasts.all(forecast => forecast.chance > 95)
   expect not study.forecasts.any(forecast => forecast.should_replace)
 }
 
