@@ -33,6 +33,8 @@ pub fn choose_fit(through_ranks: Line, estimate: Estimate) -> Fit {
 
 // Risk rises with age if the slope is above 1, and falls if it's below.
 pub fn Fit.trend(self) -> Trend {
+  claim (result is :wear) == (@line.slope > 1.0 and @slopes.low > 1.0)
+
   if @line.slope > 1.0 and @slopes.low > 1.0 { return :wear }
   if @line.slope < 1.0 and @slopes.high < 1.0 { return :early_failures }
   :unclear

@@ -148,6 +148,22 @@ test "whatever fails, the plot is the old one or the whole new one" with scenari
   })
 }
 
+test "a damaged file is refused or read, and never crashes" (at: u16, byte: u8?, in_runs: Bool) {
+  var records = copy sample_bearings.bytes, days = copy sample_runs.bytes
+  edit damaged = if in_runs { days } else { records }
+  index = Int(at) % damaged.size
+  if byte is some(new) { damaged[index] = new } else { damaged.truncate(index) }
+  today = 20_000
+  {
+    mill = runs.read(days, today)
+    goal = Goal { season: usual_season(mill), target: 80 }
+    study = Study(bearings.read(records, Reasons([], []), today), mill, goal)
+    expect not (report.text(study) + plot.draw(study)).contains("NaN")
+  } catch Problem(problem) {
+    expect 1 <= problem.line <= 11
+  }
+}
+
 test "a reader that goes away ends the command with 141" with scenarios {
   with_mill(() => {
     process = start_command("b r")

@@ -40,6 +40,15 @@ pub fn Study.new(records: [Bearing], mill: Calendar, goal: Goal) -> Study {
     }
   }
 
+  claim every forecast in result.forecasts {
+    result.lives.has(forecast.life)
+      and forecast.life.outcome is :running
+      and result.fit is some(fit)
+      and forecast.chance == fit.chance(forecast.life.days, goal)
+      and forecast.should_replace
+        == (fit.trend() is :wear and forecast.chance < min(goal.target, fit.chance(0, goal)))
+  }
+
   measured = records.map(bearing => lives.measure(bearing, mill))
   points = ranks.rank(measured)
   fit = weibull.fit(points).map(line => advice.choose_fit(line, likelihood.estimate(measured)))

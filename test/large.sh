@@ -1,0 +1,20 @@
+#!/bin/sh
+# Runs the built program, $PROGRAM, on far more bearings than a mill has.
+set -eu
+
+# Each of 100,000 positions had a failure between 2001 and 2019, and has held its bearing since.
+awk 'BEGIN {
+  print "position,installed,removed,reason"
+  for (i = 0; i < 100000; i++) {
+    day = sprintf("%d-%02d-%02d", 2001 + i % 19, 5 + i % 6, 1 + i % 28)
+    print "P" i ",2000-01-10," day ",wear"
+    print "P" i "," day ",,"
+  }
+}' > bearings.csv
+awk 'BEGIN { print "from,to"; for (y = 2000; y < 2020; y++) print y "-04-15," y "-11-15" }' > runs.csv
+
+"$PROGRAM" bearings.csv runs.csv -o plot.svg > report
+grep -q '^Next season  *215 days$' report
+[ "$(grep -c "<circle class='failure" plot.svg)" = 100000 ]
+[ "$(grep -c "class='track'" plot.svg)" = 100000 ]
+[ "$(tail -n 1 plot.svg)" = '</svg>' ]
