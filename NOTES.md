@@ -20,5 +20,22 @@
 3. Bearings that haven't failed still count in the ranks of those that did.
 4. We're never told to replace a bearing for its age unless the fit shows risk rising with age, and
    a new bearing would have a better chance.
-5. Every installed bearing is shown, with a chance that allows for the days it has already run.
+5. If there's a fit, every installed bearing is shown with a chance that allows for the days it has
+   already run.
 6. A record that can't be understood is refused, with its line. It's never guessed at or skipped.
+
+## Other rules
+- The days of installation and removal both count if the mill ran, so the day of a swap counts for
+  both bearings.
+- An installed bearing's age runs to the last running day that's listed.
+- A bearing with no running days is left out of the ranks and the fit. If it failed, a caution says so.
+- At equal ages, failures are ranked before bearings that hadn't failed.
+- A line needs failures at two different ages. Without one, the lives and points are still shown, but
+  no chances are, and the command succeeds.
+- Chances are rounded down to whole percents, and are never above 99%. The advice goes by that number.
+- A date after today (in UTC) is refused, so a planned season can't age a bearing.
+- Two bearings in one position at the same time are refused. Runs may overlap.
+- `--failure` and `--healthy` overrule the known reasons. Giving one reason to both is refused.
+- The plot is never saved over either of the input files.
+- There are also cautions for more than 240 days in a row with no run, for fewer than 10 plotted
+  failures, and, under wear, for a target that even a new bearing misses.
