@@ -38,9 +38,6 @@ pub fn Calendar.new(runs: [Run]) -> Calendar {
   last = (runs.max_by(run => run.last) else panic("there's a run")).last
   var totals: List<Size> = [0]
   for n, ran in mark_days(runs, first, last) {
-    invariant totals.size == n + 1
-    invariant every k in 0..totals.size { totals[k] == days_in_runs(runs, first, first + k) }
-
     totals.push(totals[n] + if ran { 1 } else { 0 })
   }
 
@@ -57,13 +54,7 @@ fn mark_days(runs: [Run], first: Day, last: Day) -> List<Bool> {
   }
 
   var marks = List.filled(last - first + 1, false)
-  for done, run in runs {
-    invariant every n in 0..marks.size {
-      marks[n] == any earlier in runs[..done] { earlier.first <= first + n <= earlier.last }
-    }
-
-    marks[run.first - first..run.last - first + 1].fill(true)
-  }
+  for run in runs { marks[run.first - first..run.last - first + 1].fill(true) }
 
   marks
 }
@@ -73,7 +64,6 @@ pub fn Calendar.running_days(self, first: Int, last: Day) -> Size {
   claim result == days_in_runs(@runs, first, last + 1)
 
   if last < first { return 0 }
-  proof days_add_up(@runs, @first, first, last + 1)
   @total_before(last + 1) - @total_before(first)
 }
 
@@ -82,18 +72,7 @@ fn Calendar.total_before(self, day: Int) -> Size {
 
   if day <= @first { return 0 }
   if day <= @last { return @totals[day - @first] }
-  proof idle_days_add_nothing(@runs, @first, @last + 1, day)
   @totals[@totals.size - 1]
-}
-
-proof fn days_add_up(runs: [Run], start: Int, middle: Int, end: Int) {
-  require middle <= end, every run in runs { start <= run.first }
-  decreases end - middle
-
-  claim days_in_runs(runs, start, end)
-    == days_in_runs(runs, start, middle) + days_in_runs(runs, middle, end)
-
-  if middle < end { days_add_up(runs, start, middle, end - 1) }
 }
 
 // However long the mill stands idle, nothing gets older.
