@@ -24,6 +24,7 @@ pub type Study {
   }
 
 pub fn Study.new(records: [Bearing], mill: Calendar, goal: Goal) -> Study {
+  claim result.goal == goal and identical(result.mill, mill)
   claim result.lives.size == records.size
   claim every at in 0..records.size { lives.is_life_of(result.lives[at], records[at], mill) }
   claim result.points.size == result.lives.count(life => life.outcome is :failed and life.days > 0)
@@ -32,6 +33,25 @@ pub fn Study.new(records: [Bearing], mill: Calendar, goal: Goal) -> Study {
     if life.outcome is :failed and life.days > 0 {
       any point in result.points { point.life == life }
     }
+  }
+
+  // There's a fit whenever two bearings that ran have failed at different ages.
+  claim (result.fit is not none) == any younger in result.lives {
+    any older in result.lives {
+      younger.outcome is :failed and older.outcome is :failed and 0 < younger.days < older.days
+    }
+  }
+
+  // Given a fit, each installed bearing has just one forecast.
+  claim if result.fit is not none {
+    is_permutation(
+      result.forecasts.map(forecast => forecast.life),
+      result.lives.filter(life => life.outcome is :running),
+    )
+  }
+
+  claim every at in 1..result.forecasts.size {
+    result.forecasts[at - 1].chance <= result.forecasts[at].chance
   }
 
   claim every life in result.lives {
@@ -62,10 +82,24 @@ pub fn Study.new(records: [Bearing], mill: Calendar, goal: Goal) -> Study {
 }
 
 fn forecast_all(measured: [Life], fit: Fit, goal: Goal) -> List<Forecast> {
-  measured
-    .filter(life => life.outcome is :running)
-    .map(life => fit.forecast(life, goal))
-    .sorted_by(forecast => (forecast.chance, -forecast.life.days))
+  claim is_permutation(
+    result.map(forecast => forecast.life),
+    measured.filter(life => life.outcome is :running),
+  )
+
+  claim every at in 1..result.size { result[at - 1].chance <= result[at].chance }
+  claim every forecast in result {
+    measured.has(forecast.life)
+      and forecast.life.outcome is :running
+      and forecast.chance == fit.chance(forecast.life.days, goal)
+      and forecast.should_replace
+        == (fit.trend() is :wear and forecast.chance < min(goal.target, fit.chance(0, goal)))
+  }
+
+  installed = measured.filter(life => life.outcome is :running)
+  forecasts = installed.map(life => fit.forecast(life, goal))
+  prove identical(forecasts.map(forecast => forecast.life), installed)
+  forecasts.sorted_by(forecast => (forecast.chance, -forecast.life.days))
 }
 
 // Takes the next season to be like the last year of the record. That holds one season's worth of

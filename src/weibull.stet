@@ -11,6 +11,10 @@ pub fn height(share: F64) -> F64 { (-(-share).log1p()).ln() }
 // Fits by least squares, or returns none unless there are failures at two different ages. It's the
 // ages that scatter and not the ranks, so age is regressed on height, as is usual on this paper.
 pub fn fit(points: [Point]) -> Line? {
+  claim (result is not none) == any one in points {
+    any other in points { one.life.days < other.life.days }
+  }
+
   if points.all(point => point.life.days == points[0].life.days) { return none }
   places = points.map(point => (F64(point.life.days).ln(), height(point.share)))
   mean_x = places.sum(((x, _)) => x) / F64(places.size)
