@@ -35,6 +35,9 @@ pub fn Study.new(records: [Bearing], mill: Calendar, goal: Goal) -> Study {
     }
   }
 
+  // The failures are ranked among all the bearings, and not just among themselves.
+  claim identical(result.points, ranks.rank(result.lives))
+
   // There's a fit whenever two bearings that ran have failed at different ages.
   claim (result.fit is not none) == any younger in result.lives {
     any older in result.lives {
