@@ -23,6 +23,9 @@ pub data Forecast { life: Life, chance: Percent, should_replace: Bool }
 // Takes the line through the ranks, unless the lives rule out its slope. Three early failures that
 // are days apart make a steep line, by which bearings that have run for years would have no chance.
 pub fn choose_fit(through_ranks: Line, estimate: Estimate) -> Fit {
+  // Whichever line is taken, the range that the trend goes by is the one from all the lives.
+  claim identical(result.slopes, estimate.slopes)
+
   slopes = estimate.slopes
   if slopes.low <= through_ranks.slope <= slopes.high {
     Fit { line: through_ranks, slopes, method: :ranks }
@@ -34,6 +37,7 @@ pub fn choose_fit(through_ranks: Line, estimate: Estimate) -> Fit {
 // Risk rises with age if the slope is above 1, and falls if it's below.
 pub fn Fit.trend(self) -> Trend {
   claim (result is :wear) == (@line.slope > 1.0 and @slopes.low > 1.0)
+  claim (result is :early_failures) == (@line.slope < 1.0 and @slopes.high < 1.0)
 
   if @line.slope > 1.0 and @slopes.low > 1.0 { return :wear }
   if @line.slope < 1.0 and @slopes.high < 1.0 { return :early_failures }

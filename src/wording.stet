@@ -10,7 +10,15 @@ pub fn chance(percent: Percent) -> Text {
   if percent == 0 { "<1%" } else { "{percent}%" }
 }
 
+pub spec fn shows_wear(study: Study) -> Bool {
+  study.fit is some(fit) and fit.line.slope > 1.0 and fit.slopes.low > 1.0
+}
+
 pub fn headline(study: Study) -> Str {
+  claim result.starts_with("Wear") == shows_wear(study)
+  claim result.starts_with("Early failures")
+    == (study.fit is some(fit) and fit.line.slope < 1.0 and fit.slopes.high < 1.0)
+
   match study.fit?.trend() {
     some(:wear) => "Wear: risk rises with age"
     some(:early_failures) => "Early failures: risk falls with age"
@@ -20,6 +28,11 @@ pub fn headline(study: Study) -> Str {
 }
 
 pub fn recommendation(study: Study) -> Text {
+  claim result.starts_with("Replace") == study.forecasts.any(forecast => forecast.should_replace)
+
+  // The shop is never told to throw away bearings that age does no harm.
+  claim if result.starts_with("Replace") { shows_wear(study) }
+
   fit = study.fit
     else return "A line needs failures at two different ages, so no chances are given."
   match fit.trend() {

@@ -1,0 +1,59 @@
+import ./lives { Life }
+import ./samples { drawn_lives, life, study_of }
+
+// The claims only go by how these sentences begin, so all of their words are spelled out here.
+fn verdict(lives: [Life]) -> (Text, Text) {
+  study = study_of(lives)
+  (headline(study), recommendation(study))
+}
+
+test "under wear, the bearings that are due are counted" {
+  worn = [500, 550, 600, 650, 700].map(days => life(days, :failed)) + [life(10, :running)]
+  expect verdict(worn)
+    == (
+      "Wear: risk rises with age",
+      "No installed bearing is due for replacement before the next season.",
+    )
+  expect verdict(worn + [life(450, :running), life(500, :running)])
+    == (
+      "Wear: risk rises with age",
+      "Replace 2 bearings whose chance of lasting the next season is below 80%.",
+    )
+}
+
+test "early failures are blamed on the work, and not on age" {
+  expect verdict(drawn_lives(0.5, 60, 1))
+    == (
+      "Early failures: risk falls with age",
+      "Don't replace bearings for their age. Look at mounting, alignment and lubrication.",
+    )
+}
+
+// The handbook's slope is 2.02, but its range starts at 0.99.
+test "a steep line that could be luck isn't called wear" {
+  expect verdict(samples.handbook())
+    == (
+      "No clear link between age and risk",
+      "These records give no reason to replace a bearing for its age.",
+    )
+}
+
+test "without a line, nothing is advised" {
+  expect verdict([life(5, :failed), life(9000, :running)])
+    == (
+      "Too few failures to fit a line",
+      "A line needs failures at two different ages, so no chances are given.",
+    )
+}
+
+test chance {
+  0  => "<1%"
+  1  => "1%"
+  99 => "99%"
+}
+
+test days {
+  0.26   => "0.3 days"
+  9.94   => "9.9 days"
+  1130.6 => "1131 days"
+}
