@@ -54,10 +54,12 @@ fn weight(rule: paper.Rule) -> Str {
 }
 
 // The fit is solid only where there are failures to support it. A line of slope 1 crosses it midway
-// along that part, for the eye to compare it with.
+// along what's seen of that part, or else of the rest, for the eye to compare it with.
 fn fitted_lines(frame: Paper, line: Line, points: [Point]) -> List<Html> {
   (first, last) = (points[0].life.days, points[points.size - 1].life.days)
-  middle = (F64(first) * F64(last)).sqrt()
+  crossing =
+    frame.middle_age(line, first, last) else frame.middle_age(line, frame.youngest, frame.oldest)
+  middle = crossing else return []
   steady = Line { slope: 1.0, scale: middle / line.height_at(middle).exp() }
   stroke("steady", frame.segment(steady, frame.youngest, frame.oldest))
     + stroke("beyond", frame.segment(line, frame.youngest, frame.oldest))

@@ -89,13 +89,23 @@ fn percent(share: F64) -> Text { "{(share * 100.0).round_to(10).without_exponent
 
 // The part of the line between two ages that's inside the frame, if any is.
 pub fn Paper.segment(self, line: Line, from: Int, to: Int) -> Segment? {
-  low = max(line.height_at(F64(from)), weibull.height(@lowest))
-  high = min(line.height_at(F64(to)), weibull.height(@highest))
-  if low >= high { return none }
+  (low, high) = try @heights_shown(line, from, to)
   Segment {
     x1: @x(line.age_at_height(low)),
     y1: @y_of_height(low),
     x2: @x(line.age_at_height(high)),
     y2: @y_of_height(high),
   }
+}
+
+// The age midway along that segment.
+pub fn Paper.middle_age(self, line: Line, from: Int, to: Int) -> F64? {
+  (low, high) = try @heights_shown(line, from, to)
+  line.age_at_height((low + high) / 2.0)
+}
+
+fn Paper.heights_shown(self, line: Line, from: Int, to: Int) -> (F64, F64)? {
+  low = max(line.height_at(F64(from)), weibull.height(@lowest))
+  high = min(line.height_at(F64(to)), weibull.height(@highest))
+  if low >= high { none } else { (low, high) }
 }

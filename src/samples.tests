@@ -25,6 +25,30 @@ pub fn study_of(lives: [Life]) -> Study {
   Study(lives.map(each => each.bearing), mill, Goal { season: 200, target: 80 })
 }
 
+pub type Age = Int where 0 <= it <= 3000
+
+// Gives each bearing a position of its own, so that its marks and rows can be told apart.
+pub fn named_study(drawn: [(Age, Outcome)]) -> Study {
+  study_of(List.filled_by(drawn.size, at => life(drawn[at].0, drawn[at].1, "P{at}")))
+}
+
+// Each kind of study that's shown differently.
+pub type Kind = wear | early_failures | unclear | bad_batch | many | no_fit
+
+pub fn study_like(kind: Kind) -> Study {
+  lives: List<Life> = match kind {
+    :wear => drawn_lives(3.0, 61, 2) + [life(0, :running), life(300, :removed_healthy)]
+    :early_failures => drawn_lives(0.5, 61, 2)
+    :unclear => handbook()
+    :bad_batch =>
+      [0, 50, 51, 52].map(days => life(days, :failed)) + List.filled(30, life(1000, :running))
+    :many => drawn_lives(1.5, 250, 1)
+    :no_fit => [life(0, :failed), life(7, :failed), life(9, :running)]
+  }
+
+  named_study(lives.map(each => (Age(each.days), each.outcome)))
+}
+
 // The worked example of suspensions in chapter 2 of Abernethy's New Weibull Handbook.
 pub fn handbook() -> List<Life> {
   [30, 49, 82, 90, 96].map(days => life(days, :failed))
