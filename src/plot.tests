@@ -1,7 +1,8 @@
 import ./lives { Outcome }
-import ./samples { life, study_of }
+import ./picture { Picture }
+import ./samples { Age, Kind, life, study_of }
 
-type Age = Int where 0 <= it <= 3000
+const style: [u8] = embed "style.html"
 
 test "only failures are dots, and the others are marks below" (drawn: List<(Age, Outcome)>) {
   page = draw(study_of(drawn.map(((days, outcome)) => life(days, outcome))))
@@ -55,4 +56,91 @@ test "long names get a single column, and aren't squeezed" {
   name = "Mancal do rolo superior do terno 4, lado do acionamento"
   page = draw(study_of(samples.handbook() + [life(1200, :running, name)]))
   expect page.contains(name) and page.contains(">1200 days<") and not page.contains("textLength")
+}
+
+test "each kind of study has all its words on the page" {
+  check_page(samples.study_like(each(Kind.all)))
+}
+
+test "any lives have all their words on the page" (drawn: List<(Age, Outcome)>) {
+  check_page(samples.named_study(drawn))
+}
+
+test "every caution is on the page" {
+  study = samples.study_like(:bad_batch)
+  shown = Picture(draw(study)).find("text", "caution").map(text => text.words)
+  expect shown.size == 3
+  expect shown[0] == "Caution: 1 bearing failed with no running days, and can't be plotted."
+}
+
+fn check_page(study: Study) {
+  picture = Picture(draw(study))
+  check_verdict(picture, study)
+  check_figures(picture, study)
+  check_key(picture, study)
+  check_nothing_is_hidden(picture)
+}
+
+// The headline, the advice and the cautions each have a line of their own, above the paper.
+fn check_verdict(picture: Picture, study: Study) {
+  lines = picture.find("text", "headline")
+    + picture.find("text", "lead")
+    + picture.find("text", "caution")
+  verdict: List<Text> = [wording.headline(study), wording.recommendation(study)]
+  expect lines.map(line => line.words)
+    == verdict + cautions.list(study).map(words => "Caution: {words}")
+  for at in 1..lines.size { expect lines[at].y >= lines[at - 1].y + 15.0 }
+  expect lines[lines.size - 1].y < picture.frame().y
+}
+
+// Each figure is level with its label, beside the paper.
+fn check_figures(picture: Picture, study: Study) {
+  beside = picture.shapes.filter(shape => shape.tag == "text" and shape.x > picture.frame().x2)
+  for (label, value) in wording.figures(study) {
+    found = beside.first_where(text => text.words == label) else panic("the label is shown")
+    expect beside.filter(text => text.y == found.y).map(text => text.words) == [label, value]
+  }
+}
+
+// The key counts the dots of each color, and has the lines' samples beside the right words.
+fn check_key(picture: Picture, study: Study) {
+  var counted = 0, lines = List<(Text, Text)>()
+  for at, sample in picture.shapes {
+    if sample.tag == "text" or sample.x < picture.frame().x2 + 20.0 { continue }
+    label = picture.shapes.get(at + 1) else continue
+    if label.class != "name" or label.group != sample.group { continue }
+    if sample.tag == "line" {
+      lines.push((sample.class, label.words))
+    } else {
+      dots = picture.on_chart("circle", sample.class).size
+      expect label.words.ends_with(" ({dots})")
+      counted += dots
+    }
+  }
+
+  expect counted == study.points.size
+  expected: List<(Text, Text)> = [
+    ("fit", "Fitted line"),
+    ("beyond", "The fit, beyond the failures"),
+    ("steady", "Slope 1: constant risk"),
+  ]
+
+  expect lines == if study.fit is none { [] } else { expected }
+}
+
+// A shape is lost if it's off the page or under the background, and a line if it has no color.
+fn check_nothing_is_hidden(picture: Picture) {
+  page = picture.shapes[0]
+  expect page.class == "page"
+  for shape in picture.shapes {
+    expect 0.0 <= min(shape.x, shape.x2) and max(shape.x, shape.x2) <= page.x2
+    expect 0.0 <= min(shape.y, shape.y2) and max(shape.y, shape.y2) <= page.y2
+    if shape.tag == "line" { expect style.contains(".{shape.class} \{ stroke: #") }
+    if shape.tag is "rect" | "circle" {
+      expect style.contains(".{shape.class.trim_prefix("failure ")} \{ fill: #")
+    }
+  }
+
+  chart = picture.frame().group
+  expect picture.shapes.first_where(shape => shape.group == chart)?.class == "paper"
 }

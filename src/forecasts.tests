@@ -1,0 +1,75 @@
+// These tests read each installed bearing's row back off the finished page.
+import ./advice { Goal, SeasonDays, Target }
+import ./lives { Life, Outcome }
+import ./picture { Picture, Shape, is_at }
+import ./plot
+import ./samples { Age, Kind }
+
+test "each kind of study has a true row for each installed bearing" {
+  check_rows(samples.study_like(each(Kind.all)))
+}
+
+test "the rows are true for any goal" (season: SeasonDays, target: Target) {
+  worn = samples.study_like(:wear)
+  check_rows(Study(worn.lives.map(life => life.bearing), worn.mill, Goal { season, target }))
+}
+
+test "the rows are true for any lives" (drawn: List<(Age, Outcome)>) {
+  check_rows(samples.named_study(drawn))
+}
+
+test "the heading gives the season, and the target only under wear" {
+  start = "Each installed bearing's chance of lasting another season of 200 running days"
+  expect heading(samples.study_like(:wear)) == "{start} (the mark is the 80% target)"
+  expect heading(samples.study_like(each(:early_failures, :unclear))) == start
+}
+
+fn check_rows(study: Study) {
+  picture = Picture(plot.draw(study))
+  tracks = picture.find("rect", "track")
+  installed = study.lives.filter(life => life.outcome is :running)
+  expect tracks.size == if study.fit is none { 0 } else { installed.size }
+  if tracks.is_empty() { return }
+
+  [title] = picture.find("text", "heading") else panic("the rows have a heading")
+  expect title.words == heading(study)
+  expect picture.on_chart("line", "minor").all(rule => rule.y2 + 15.0 < title.y)
+
+  rows = tracks.map(track => picture.shapes.filter(shape => shape.group == track.group))
+  for life in installed {
+    [row] = rows.filter(shapes => shapes[0].words == life.bearing.position)
+      else panic("a bearing has one row")
+    check_row(row, life, study)
+  }
+
+  // No row covers the heading or another row.
+  for at, track in tracks {
+    expect track.y > title.y
+    for earlier in tracks[..at] {
+      expect earlier.y2 < track.y or earlier.x2 + 96.0 < rows[at][0].x
+    }
+  }
+}
+
+// The chance and the advice are worked out again from the bearing's age and the fit.
+fn check_row(row: [Shape], life: Life, study: Study) {
+  fit = study.fit else panic("there are only rows with a fit")
+  (chance, when_new) = (fit.chance(life.days, study.goal), fit.chance(0, study.goal))
+  is_wear = fit.line.slope > 1.0 and fit.slopes.low > 1.0
+  is_due = is_wear and chance < study.goal.target and chance < when_new
+
+  var words: List<Text> = [life.bearing.position, counted(life.days, "day"), wording.chance(chance)]
+  if is_due { words.push("replace") }
+  expect row.filter(shape => shape.tag == "text").map(text => text.words) == words
+
+  [track, bar] = row.filter(shape => shape.tag == "rect") else panic("a bar lies on its track")
+  per_percent = (track.x2 - track.x) / 100.0
+  expect bar.class == if is_due { "replace" } else { "keep" }
+  expect bar.x == track.x and is_at(bar.x2, track.x + per_percent * F64(chance))
+
+  marks = row.filter(shape => shape.class == "target")
+  expect marks.size == if is_wear { 1 } else { 0 }
+  for mark in marks {
+    expect is_at(mark.x, track.x + per_percent * F64(study.goal.target)) and mark.x2 == mark.x
+  }
+}
