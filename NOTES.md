@@ -35,6 +35,8 @@
 - Chances are rounded down to whole percents, and are never above 99%. The advice goes by that number.
 - A date after today (in UTC) is refused, so a planned season can't age a bearing.
 - Two bearings in one position at the same time are refused. Runs may overlap.
+- A quoted cell may have several lines, unless it has a whole row's worth of cells with a date among
+  them. That's taken for rows caught between two stray quotes, such as ditto marks, and is refused.
 - `--failure` and `--healthy` overrule the known reasons. Giving one reason to both is refused.
 - The plot is never saved over either of the input files.
 - There are also cautions for more than 240 days in a row with no run, for fewer than 10 plotted

@@ -24,9 +24,14 @@ pub fn rows(bytes: [u8], columns: [Column]) -> List<Row> {
 }
 
 fn rows_of_text(text: Str, columns: [Column]) -> List<Row> {
-  var reader = csv.named_reader(text, csv.guess_separator(text)), found = List<Row>()
-  places = columns.map(column => find_column(reader.names, column))
+  separator = csv.guess_separator(text)
+  var reader = csv.named_reader(text, separator), found = List<Row>()
+  places = columns.map(column => find_column(reader.names, reader.line, column))
   while reader.next() {
+    if reader.row.any(cell => holds_a_row(cell, separator, reader.names.size)) {
+      fail Problem { line: reader.line, message: "a quote in this row runs on into the rows below" }
+    }
+
     if reader.row.all(cell => unicode.trim(cell).is_empty()) { continue }
     found.push(Row {
       line: reader.line,
@@ -37,15 +42,24 @@ fn rows_of_text(text: Str, columns: [Column]) -> List<Row> {
   found
 }
 
-fn find_column(headings: [Text], column: Column) -> Int {
+// Two stray quotes in a column, such as ditto marks, are valid CSV for one cell with all that lies
+// between them. Unlike a long note, that has a whole row's worth of cells, with a date among them.
+fn holds_a_row(cell: Str, separator: csv.Separator, width: Int) -> Bool {
+  if not cell.has('\n') { return false }
+  parts = cell.split(separator).list()
+  parts.size >= width
+    and parts.any(part => part.lines().any(line => parse_date(line.trim()) is not none))
+}
+
+fn find_column(headings: [Text], line: Int, column: Column) -> Int {
   keys = [key(column.english), key(column.portuguese)]
   names = "\"{column.english}\" or \"{column.portuguese}\""
   if headings.count(heading => keys.has(key(heading))) > 1 {
-    fail Problem { line: 1, message: "more than one column is headed {names}" }
+    fail Problem { line, message: "more than one column is headed {names}" }
   }
 
   headings.find_where(heading => keys.has(key(heading)))
-    else fail Problem { line: 1, message: "no column is headed {names}" }
+    else fail Problem { line, message: "no column is headed {names}" }
 }
 
 // Words that people typed mean the same if they have the same key.

@@ -48,3 +48,28 @@ test "today is allowed, and tomorrow isn't" {
     message: "1970-01-12 is in the future",
   }
 }
+
+test "rows that are caught between two stray quotes aren't lost" {
+  // Ditto marks, and then inches.
+  (first, second) = each((`"`, `"`), (`"6 inch`, `5"`))
+  text = each(
+    "position,date,reason,note\nA,2026-01-02,worn,{first}\nB,2026-01-03,worn,{second}\n",
+    "note;position;date;reason\r\n{first};A;2/1/2026;worn\r\n{second};B;3/1/2026;worn\r\n",
+  )
+
+  expect read_sample(text) fails Problem {
+    line: 2,
+    message: "a quote in this row runs on into the rows below",
+  }
+}
+
+test "a note can have several lines" {
+  note = each("hot, loud, dry,\nthen, at last, worn", "since\n2026-01-02", "a, b, c, 2026-01-02")
+  expect read_sample("position,reason,note\nA,worn,\"{note}\"\nB,,\n").map(row => row.cells[0])
+    == ["A", "B"]
+}
+
+test "a mistake in the headings is reported on their line" {
+  expect read_sample("\n\nposition\nA\n") fails Problem { line: 3, .. }
+  expect read_sample("\nposition,reason,motivo\n") fails Problem { line: 2, .. }
+}
