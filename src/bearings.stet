@@ -16,6 +16,31 @@ pub fn read(bytes: [u8], reasons: Reasons, today: Day) -> List<Bearing> {
     Column { english: "reason", portuguese: "motivo" },
   ])
 
+  from_rows(rows, reasons, today)
+}
+
+// The bearing says what the row says. It's only taken to be installed if the row has neither a date
+// of removal nor a reason, and only to have failed or not if its reason has that meaning.
+spec fn is_read_from(bearing: Bearing, row: Row, reasons: Reasons, today: Day) -> Bool {
+  [position, _, removed, reason] = row.cells else return false
+  bearing.line == row.line
+    and bearing.position == position
+    and bearing.installed <= today
+    and if bearing.removal is some(removal) {
+      bearing.installed <= removal.day <= today
+        and removal.reason == reason
+        and reasons.meaning(reason) == removal.meaning
+    } else {
+      removed.is_empty() and reason.is_empty()
+    }
+}
+
+fn from_rows(rows: [Row], reasons: Reasons, today: Day) -> List<Bearing> {
+  claim if succeeds {
+    result.size == rows.size
+      and every at, row in rows { is_read_from(result[at], row, reasons, today) }
+  }
+
   if rows.is_empty() { fail Problem { line: 1, message: "no bearings are listed" } }
   bearings = rows.map(row => read_bearing(row, reasons, today))
   refuse_overlaps(bearings)
@@ -23,6 +48,9 @@ pub fn read(bytes: [u8], reasons: Reasons, today: Day) -> List<Bearing> {
 }
 
 fn read_bearing(row: Row, reasons: Reasons, today: Day) -> Bearing {
+  claim if succeeds { is_read_from(result, row, reasons, today) }
+  claim if fails problem { problem.line == row.line }
+
   [position, installed_cell, removed_cell, reason] = row.cells else panic("there are four columns")
   if position.is_empty() { fail row.problem("the position is blank") }
   installed = row.past_day(installed_cell, today)

@@ -40,3 +40,30 @@ test "a bearing can be put in, fail and be replaced on one day" {
   expect refusal("A,1970-01-05,,\nA,1970-01-05,1970-01-05,wear\nA,1970-01-01,1970-01-05,wear")
     == "accepted"
 }
+
+type Date = Int where 1 <= it <= 6
+type Place = drive_end | free_end
+type Stays = List<(Place, Date, Date?)> where 1 <= it.size <= 4
+
+test "rows are refused just when two bearings are in one position at once" (stays: Stays) {
+  rows = stays.map(((place, one, other)) => {
+    if other is some(day) {
+      "{place},1970-01-0{min(one, day)},1970-01-0{max(one, day)},wear"
+    } else {
+      "{place},1970-01-0{one},,"
+    }
+  })
+
+  // Two stays may share the day of a swap, and no more.
+  spans =
+    stays.map(((place, one, other)) => (place, min(one, other else 99), max(one, other else 99)))
+  var clashes = false
+  for at, (place, from, to) in spans {
+    for (other_place, other_from, other_to) in spans[..at] {
+      if place == other_place and from < other_to and other_from < to { clashes = true }
+    }
+  }
+
+  answer = refusal(rows.join("\n"))
+  expect if clashes { answer.contains("still held the bearing") } else { answer == "accepted" }
+}

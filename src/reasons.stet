@@ -46,10 +46,21 @@ test "a reason is known whatever its case and accents, but only as a whole" {
   expect reasons.meaning(each("", "noise", "sem falha", "not failed")) is none
 }
 
+test "the known reasons are the ones in README.md" {
+  failed = "failed, failure, broken, seized, spalling, fatigue, wear, overheating, falhou, falha, "
+    + "quebra, travamento, lascamento, fadiga, desgaste, superaquecimento"
+  healthy = "healthy, preventive, scheduled, overhaul, bom estado, preventiva, programada, revisão"
+  reasons = Reasons([], [])
+  for word in failed.split(',') { expect reasons.meaning(word) == :failure }
+  for word in healthy.split(',') { expect reasons.meaning(word) == :healthy }
+  expect reasons.meanings.size == 24
+}
+
 test "the shop can add words and overrule the usual ones" {
   reasons = Reasons(["Ruído"], ["wear"])
   expect reasons.meaning("ruido") == :failure
   expect reasons.meaning("wear") == :healthy
+  expect Reasons(["overhaul"], []).meaning("overhaul") == :failure
 }
 
 expect Reasons(["Noise"], ["noise"]) fails Contradiction { reason: "Noise" }

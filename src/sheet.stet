@@ -70,6 +70,9 @@ pub fn Row.problem(self, message: Str) -> Problem { Problem { line: @line, messa
 // Reads a date in this row. One after `today` is a slip or a plan, and would age bearings by days
 // that they haven't run.
 pub fn Row.past_day(self, cell: Str, today: Day) -> Day {
+  claim if succeeds { result <= today }
+  claim if fails problem { problem.line == @line }
+
   date = parse_date(cell)
     else fail @problem("expected a date such as 2026-04-30 or 30/04/2026, but found \"{cell}\"")
   if date.day_number() > today { fail @problem("{date} is in the future") }
