@@ -24,6 +24,18 @@ test "an off-season isn't a missing season, and nor is a stop before any bearing
   expect stops_with([1000], [(0, 199), (1000, 1199)]) == []
 }
 
+test "a stop is long from its 241st day" {
+  expect stops_with([0], [(0, 9), (251, 260)]) == [(10, 250)]
+  expect stops_with([0, 250], [(0, 9)]) == [(10, 250)]
+  expect stops_with([0, 249], [(0, 9)]) == []
+}
+
+test "a removal long after the last run is mentioned, with the missing dates" {
+  expect list(study_of([life(samples.last_day + 300, :removed_healthy)])) == [
+    "No running days are listed from 1997-05-20 to 1998-03-15. If the mill ran then, the lives are too short.",
+  ]
+}
+
 expect list(study_of(samples.drawn_lives(3.0, 60, 1))) == []
 
 test "a failure that can't be plotted is mentioned" {
@@ -42,4 +54,21 @@ test "a line that the survivors contradict isn't trusted" {
 test "it's said when replacing can't reach the target" {
   worn = List.filled_by(10, at => life(100 + 10 * at, :failed))
   expect list(study_of(worn)) == ["Even a new bearing falls short of the 80% target."]
+}
+
+test "a line is rough until it has 10 failures" {
+  failures = List.filled_by(10, at => life(1000 + 100 * at, :failed))
+  expect list(study_of(failures)) == []
+  expect list(study_of(failures[1..] + [life(0, :failed)])).last()
+    == "The line rests on only 9 failures, so the chances are rough."
+}
+
+test "the target only matters under wear, and a new bearing may just meet it" {
+  study = samples.study_like(each(:wear, :early_failures))
+  fit = study.fit else panic("there's a fit")
+  excess = each(0, 1)
+  goal = Goal { ..study.goal, target: fit.chance(0, study.goal) + excess }
+  found = list(Study(study.lives.map(each => each.bearing), study.mill, goal))
+  expect found.any(caution => caution.starts_with("Even a new bearing"))
+    == (excess == 1 and fit.trend() is :wear)
 }
