@@ -44,3 +44,13 @@ test "a bearing that's as good as new stays, even below the target" {
 }
 
 expect advise(fit_with(900.0, 2.0, 9999.0), 0) == (99, false)
+
+test "the line through the ranks is kept unless its slope is outside the range" {
+  likeliest = Line { slope: 2.0, scale: 500.0 }
+  estimate = Estimate { line: likeliest, slopes: SlopeRange { low: 1.5, high: 3.0 } }
+  (slope, is_kept) = each((1.49, false), (1.5, true), (3.0, true), (3.01, false))
+  through_ranks = Line { slope, scale: 900.0 }
+  fit = choose_fit(through_ranks, estimate)
+  expect fit.line == if is_kept { through_ranks } else { likeliest }
+  expect (fit.method is :ranks) == is_kept
+}

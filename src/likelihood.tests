@@ -37,3 +37,9 @@ test "the closest and the farthest ages are within the search" {
   range = slope_range([life(each(1, 2_899_999), :failed), life(2_900_000, :failed)])
   expect flattest * 100.0 < range.low < range.high < steepest / 100.0
 }
+
+test "the likeliest line expects as many failures as there were" {
+  lives = samples.handbook()
+  line = estimate(lives).line
+  expect lives.sum(each => (F64(each.days) / line.scale).pow(line.slope)).is_near(5.0, 1e-9)
+}

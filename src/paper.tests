@@ -15,6 +15,15 @@ expect Paper([5], [0.002])
     .join(" ")
   == "0.1% 0.2% 0.5% 1% 2% 5% 10% 20% 30% 50% 70% 90% 99%"
 
+test "the rules without labels are at round shares too" {
+  unlabeled = usual.share_rules().filter(rule => rule.label is none).map(rule => rule.at).sorted()
+  percents = [95, 80, 60, 40, 9, 8, 7, 6, 4, 3]
+  expect unlabeled.size == percents.size
+  for at, round in percents {
+    expect unlabeled[at].is_near(usual.y(F64(round) / 100.0), 1e-9)
+  }
+}
+
 test "everything falls inside the frame" (ages: List<Age>, parts: List<Millionths>) {
   shares = parts.map(part => F64(part) / 1e6)
   paper = Paper(ages.map(age => Size(age)), shares)
