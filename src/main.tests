@@ -97,6 +97,41 @@ test "the season and the target can be set" with scenarios {
   })
 }
 
+test "the report and the plot both go by the season and the target that were set" with scenarios {
+  with_mill(() => {
+    report = run_command("b r --season 250 --target 70 -o p.svg").stdout
+    plot = read_file("p.svg") else ""
+    for shown in [report, plot] {
+      expect shown.contains(
+        "Replace 3 bearings whose chance of lasting the next season is below 70%."
+      )
+      expect shown.contains("Even a new bearing falls short of the 70% target.")
+    }
+
+    expect report.contains("Next season             250 days\nA new bearing's chance  61%\n")
+    expect plot.contains("another season of 250 running days (the mark is the 70% target)")
+  })
+}
+
+test "the season comes from the mill's record unless it's set" with scenarios {
+  with_mill(() => {
+    write_file("r", "{sample_runs}\n2019-12-01,2019-12-10\n")
+    expect run_command("b r").stdout.contains("Next season             210 days\n")
+  })
+}
+
+test "the mill can have run today, but not tomorrow" with scenarios {
+  with_mill(() => {
+    today = time.date(Clock.now())
+    write_file("r", "{sample_runs}\n{today},{today}\n")
+    expect run_command("b r").stdout.contains("Last running day        {today}\n")
+
+    tomorrow = time.date(Clock.now() + 24h)
+    write_file("r", "{sample_runs}\n{today},{tomorrow}\n")
+    expect run_command("b r") == refusal(1, "r:5: {tomorrow} is in the future")
+  })
+}
+
 test "one failure gives lives, but no chances" with scenarios {
   with_mill(() => {
     report = run_command("b r --healthy spalling --healthy wear").stdout

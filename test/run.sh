@@ -23,6 +23,12 @@ printf 'position,installed,removed,reason\nA,2018-03-01,2019-05-20,seized\n' > b
 expect_exit 0 "$PROGRAM" bearings.csv runs.csv
 expect_text out 'failed (seized)   220'
 
+# A report that's lost isn't a success. Not every system has this device.
+if [ -c /dev/full ]; then
+  expect_exit 3 sh -c '"$PROGRAM" bearings.csv runs.csv > /dev/full'
+  expect_text err 'the report is incomplete'
+fi
+
 expect_exit 1 "$PROGRAM" runs.csv bearings.csv
 expect_text err 'runs.csv:1: no column is headed "position"'
 
