@@ -1,12 +1,21 @@
 // Reads the file that says when the mill ran.
 import ./calendar { Calendar, Day, Run }
-import ./sheet { Column, Problem }
+import ./sheet { Column, Problem, Row }
 
 pub fn read(bytes: [u8], today: Day) -> Calendar {
   rows = sheet.rows(bytes, [
     Column { english: "from", portuguese: "início" },
     Column { english: "to", portuguese: "fim" },
   ])
+
+  from_rows(rows, today)
+}
+
+fn from_rows(rows: [Row], today: Day) -> Calendar {
+  // No row is skipped, and no day that's still to come can age a bearing.
+  claim if succeeds {
+    result.runs.size == rows.size and every run in result.runs { run.last <= today }
+  }
 
   if rows.is_empty() {
     fail Problem { line: 1, message: "no running days are listed" }

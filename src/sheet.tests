@@ -10,6 +10,11 @@ test "columns are found by heading, and blank rows are passed over" {
     == [Row { line: 2, cells: ["A", "worn"] }, Row { line: 5, cells: ["B, top", ""] }]
 }
 
+test "a row isn't blank if it has only a note" {
+  expect read_sample("position,reason,note\n,,seized in May\n")
+    == [Row { line: 2, cells: ["", ""] }]
+}
+
 test "a Brazilian spreadsheet is read, in UTF-8 or Latin-1" {
   text = "POSIÇÃO;Motivo\r\nMoenda 1;vibração, ruído\r\n"
   expected = [Row { line: 2, cells: ["Moenda 1", "vibração, ruído"] }]
