@@ -20,8 +20,8 @@
 3. Bearings that haven't failed still count in the ranks of those that did.
 4. We're never told to replace a bearing for its age unless the fit shows risk rising with age, and
    a new bearing would have a better chance.
-5. If there's a fit, every installed bearing is shown with a chance that allows for the days it has
-   already run.
+5. If there's a fit, every installed bearing is shown with just one chance, which allows for the days
+   it has already run.
 6. A record that can't be understood is refused, with its line. It's never guessed at or skipped.
 
 ## Other rules
@@ -34,7 +34,9 @@
   no chances are, and the command succeeds.
 - Chances are rounded down to whole percents, and are never above 99%. The advice goes by that number.
 - A date after today (in UTC) is refused, so a planned season can't age a bearing.
-- Two bearings in one position at the same time are refused. Runs may overlap.
+- Two bearings in one position at the same time are refused. Two stays may share the day of a swap,
+  so a repeated row isn't noticed if its bearing went in and came out on one day. Runs may overlap.
+- Two columns with the same heading are refused, even if neither is used.
 - A quoted cell may have several lines, unless it has a whole row's worth of cells with a date among
   them. That's taken for rows caught between two stray quotes, such as ditto marks, and is refused.
 - `--failure` and `--healthy` overrule the known reasons. Giving one reason to both is refused.

@@ -56,17 +56,36 @@ squares. The range comes from the likelihood of all the lives. If that line's sl
 range, the likeliest line is used instead, and a caution says so.
 
 ## How sure it is
-**Proved,** from the records as they were read to the results that are handed to the report and plot:
+**Proved,** from the rows of the two files to the results that are handed to the report and plot:
+- If a file is accepted, each of its rows has become one bearing or one run, with no date after
+  today. A bearing is only taken to be installed if its row has no removal date and no reason.
 - A life is the number of days in the bearing's stay that are in a listed run. Idle days add nothing,
   and a day that's listed twice counts once.
 - The points are the bearings that ran and failed. None is missing, and no bearing that's still
   running or was removed healthy is among them.
-- If there's a fit, every installed bearing gets a chance, which is worked out from its own age.
+- Each rank follows Johnson's rule, and each share Benard's. A bearing that hasn't failed counts as
+  at risk at every failure up to and including its own age.
+- Each rank is at least 1 above the last, and none is above the number of bearings that ran, give or
+  take 0.01 for rounding. Each share is between 0 and 100%. This is for up to two million bearings.
+- There's a fit exactly when two bearings that ran have failed at different ages. Then each installed
+  bearing gets just one chance, which is worked out from its own age, and the poorest comes first.
 - A bearing is marked "replace" exactly when the slope and the low end of its range are above 1, and
   its chance is below both the target and a new bearing's.
+- The headline begins with "Wear" exactly when that slope and low end are above 1, and with "Early
+  failures" exactly when the slope and the high end are below 1. The advice begins with "Replace"
+  exactly when a bearing is marked, and so never without wear.
 
-**Only tested:** reading the files, the values of the ranks, the slope, its range and the chances,
-the cautions, and printing and drawing the results. The ranks are compared with a count of every
-possible order of failure, and the fit with a textbook's example and with lives drawn from known curves.
+The proofs are about runs that finish, and don't rule out a crash.
+
+**Only tested:**
+- Splitting a file into rows, reading a date, what each reason means, refusing two bearings in one
+  position, and that good records are accepted.
+- The values of the slope, its range and the chances. The fit is compared with a textbook's example
+  and with lives drawn from known curves. That Johnson's rule gives the right ranks is tested against
+  a count of every possible order of failure.
+- The cautions, the rest of the words, and the report, whose tables are compared with a plain count.
+- The plot. Tests read its dots, marks and lines back by the labels on its axes, to a quarter of a
+  pixel, and read its words, cautions and bars too. No test shows it in a browser.
+- The options, the length of the next season, and saving the plot.
 
 **Checked at run time:** that each chance is a number from 0 to 100%.

@@ -99,6 +99,7 @@ pub fn rank(lives: [Life]) -> List<Point> {
 fn next_rank(before: F64, younger: Size, total: Size) -> F64 {
   require younger < total
 
+  // A rank never passes the bearing's place among all of them, but for 4e-9 of rounding for each.
   claim if total <= most_proved and 0.0 <= before <= F64(younger) * (1.0 + 4e-9) {
     before + 0.99 <= result <= F64(younger + 1) * (1.0 + 4e-9)
       and 0.99 <= result <= F64(total) + 0.01
