@@ -1,6 +1,7 @@
 // These tests run the real main on a simulated machine.
 import server/scenarios {
-  CommandResult, check_all_or_nothing, read_file, run_command, start_command, write_file,
+  CommandResult, check_all_or_nothing, move_clock, read_file, run_command, start_command,
+  write_file,
 }
 
 // Two seasons of 200 days, with a stop of 10 days for rain in the second.
@@ -24,8 +25,12 @@ const sample_bearings = """
   E,2018-03-01,2019-08-19,wear
   """
 
+// The scene begins at noon on 2020-01-20, in the off-season after the samples' last run.
 fn with_mill(scene: fn()) {
-  scenarios.run(main, autostart: false, files: [("b", sample_bearings), ("r", sample_runs)], scene)
+  scenarios.run(main, autostart: false, files: [("b", sample_bearings), ("r", sample_runs)], () => {
+    move_clock(Moment.from_seconds(1_579_521_600) - Clock.now())
+    scene()
+  })
 }
 
 fn refusal(exit_code: u8, message: Str) -> CommandResult {
@@ -129,6 +134,15 @@ test "the mill can have run today, but not tomorrow" with scenarios {
     tomorrow = time.date(Clock.now() + 24h)
     write_file("r", "{sample_runs}\n{today},{tomorrow}\n")
     expect run_command("b r") == refusal(1, "r:5: {tomorrow} is in the future")
+  })
+}
+
+test "it's noticed when the latest season was never added to the runs" with scenarios {
+  with_mill(() => {
+    move_clock(24h * 366)
+    caution = "Caution: No running days are listed from 2019-11-27 to 2021-01-20."
+    expect run_command("b r -o p.svg").stdout.contains(caution)
+    expect (read_file("p.svg") else "").contains(caution)
   })
 }
 
