@@ -146,6 +146,57 @@ test "it's noticed when the latest season was never added to the runs" with scen
   })
 }
 
+type DaysAgo = Int where 0 <= it <= 1200
+type Length = Int where 0 <= it <= 300
+type Runs = List<(DaysAgo, Length)> where 1 <= it.size <= 3
+type Stays = List<(DaysAgo, Length?)> where 1 <= it.size <= 3
+
+fn date_of(ago: Int) -> Text { "{time.date(Clock.now() - 24h * ago)}" }
+
+// Each stop that a caution names, from its first day to its last, in days ago.
+fn stops_named(report: Str) -> List<(Int, Int)> {
+  today = time.date(Clock.now()).day_number()
+  report.lines().filter_map(line => {
+    dates = try line.strip_prefix("Caution: No running days are listed from ")
+    first = try time.Date.parse(dates[..10])
+    last = try time.Date.parse(dates[14..24])
+    (today - first.day_number(), today - last.day_number())
+  })
+}
+
+test "no bearing sits through a long stop without a caution" (ran: Runs, stays: Stays)
+    with scenarios {
+  with_mill(() => {
+    var mill = "from,to\n", shop = "position,installed,removed,reason\n"
+    for (from, length) in ran {
+      mill.add("{date_of(from)},{date_of(max(from - length, 0))}\n")
+    }
+
+    for at, (from, length) in stays {
+      removal: Text = length.map(days => "{date_of(max(from - days, 0))},wear") else ","
+      shop.add("P{at},{date_of(from)},{removal}\n")
+    }
+
+    write_file("r", mill)
+    write_file("b", shop)
+    named = stops_named(run_command("b r").stdout)
+    for (first, last) in named {
+      expect first - last >= 240 and last >= 0
+      expect ran.all(((from, length)) => from < last or from - length > first)
+    }
+
+    for (installed, stay) in stays {
+      var idle = 0
+      for ago in reverse max(installed - (stay else installed), 0)..=installed {
+        idle = if ran.any(((from, length)) => from - length <= ago <= from) { 0 } else { idle + 1 }
+        if idle > 240 {
+          expect named.any(((first, last)) => last <= ago and ago + 240 <= first)
+        }
+      }
+    }
+  })
+}
+
 test "one failure gives lives, but no chances" with scenarios {
   with_mill(() => {
     report = run_command("b r --healthy spalling --healthy wear").stdout
