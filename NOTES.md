@@ -41,5 +41,7 @@
   them. That's taken for rows caught between two stray quotes, such as ditto marks, and is refused.
 - `--failure` and `--healthy` overrule the known reasons. Giving one reason to both is refused.
 - The plot is never saved over either of the input files.
-- There are also cautions for more than 240 days in a row with no run, for fewer than 10 plotted
-  failures, and, under wear, for a target that even a new bearing misses.
+- There's a caution for more than 240 days in a row with no run. While a bearing is installed, that
+  includes the days from the last listed run to today.
+- There are also cautions for fewer than 10 plotted failures and, under wear, for a target that even
+  a new bearing misses.

@@ -38,7 +38,8 @@ pub fn list(study: Study) -> List<Text> {
   found
 }
 
-// The first and last days of each long stop that the bearings' dates reach into or across.
+// The first and last days of each long stop that the bearings' stays reach into or across. An
+// installed bearing's stay reaches today, so a latest season that was never listed is noticed.
 fn long_stops(study: Study) -> List<(Day, Day)> {
   var idle_from: Int = study.lives.map(life => life.bearing.installed).min() else return []
   var stops = List<(Day, Day)>()
@@ -47,8 +48,8 @@ fn long_stops(study: Study) -> List<(Day, Day)> {
     idle_from = max(idle_from, run.last + 1)
   }
 
-  last_change = study.lives.map(life => life.bearing.removal?.day else life.bearing.installed).max()
-  if last_change is some(latest) and latest + 1 - idle_from > longest_usual_stop {
+  last_stay = study.lives.map(life => life.bearing.removal?.day else study.today).max()
+  if last_stay is some(latest) and latest + 1 - idle_from > longest_usual_stop {
     stops.push((idle_from, latest))
   }
 

@@ -3,12 +3,15 @@ import ./bearings { Bearing }
 import ./calendar { Calendar, Run }
 import ./samples { life, study_of }
 
+// Today is the latest of these days.
 fn stops_with(installed: [Day], runs: [(Day, Day)]) -> List<(Day, Day)> {
+  today = max(installed.max() else 0, runs.map(((_, last)) => last).max() else 0)
   long_stops(
     Study(
       installed.map(day => Bearing { line: 2, position: "{day}", installed: day, removal: none }),
       Calendar(runs.map(((first, last)) => Run { first, last })),
       Goal { season: 200, target: 80 },
+      today,
     )
   )
 }
@@ -68,7 +71,7 @@ test "the target only matters under wear, and a new bearing may just meet it" {
   fit = study.fit else panic("there's a fit")
   excess = each(0, 1)
   goal = Goal { ..study.goal, target: fit.chance(0, study.goal) + excess }
-  found = list(Study(study.lives.map(each => each.bearing), study.mill, goal))
+  found = list(Study(study.lives.map(each => each.bearing), study.mill, goal, study.today))
   expect found.any(caution => caution.starts_with("Even a new bearing"))
     == (excess == 1 and fit.trend() is :wear)
 }

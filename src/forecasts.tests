@@ -11,7 +11,9 @@ test "each kind of study has a true row for each installed bearing" {
 
 test "the rows are true for any goal" (season: SeasonDays, target: Target) {
   worn = samples.study_like(:wear)
-  check_rows(Study(worn.lives.map(life => life.bearing), worn.mill, Goal { season, target }))
+  check_rows(
+    Study(worn.lives.map(life => life.bearing), worn.mill, Goal { season, target }, worn.today)
+  )
 }
 
 test "the rows are true for any lives" (drawn: List<(Age, Outcome)>) {

@@ -69,7 +69,7 @@ fn run(options: Options) {
   records = load(options.bearings, bytes => bearings.read(bytes, reasons, today))
   mill = load(options.runs, bytes => runs.read(bytes, today))
   goal = Goal { season: options.season else usual_season(mill), target: options.target }
-  study = Study(records, mill, goal)
+  study = Study(records, mill, goal, today)
   if options.out is some(out) { save_plot(study, out, options) }
   io.with_stdout(add => add(report.text(study))) catch e {
     fail Stop { exit_code: lost_output, message: "the report is incomplete: {e}" }

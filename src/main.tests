@@ -257,7 +257,7 @@ test "a damaged file is refused or read, and never crashes" (at: u16, byte: u8?,
   {
     mill = runs.read(days, today)
     goal = Goal { season: usual_season(mill), target: 80 }
-    study = Study(bearings.read(records, Reasons([], []), today), mill, goal)
+    study = Study(bearings.read(records, Reasons([], []), today), mill, goal, today)
     expect not (report.text(study) + plot.draw(study)).contains("NaN")
   } catch Problem(problem) {
     expect 1 <= problem.line <= 11

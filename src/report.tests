@@ -43,10 +43,8 @@ fn study_of(records: [Record], ran: Runs) -> Study {
 
   for (from, to) in ran { mill.add("{typed(min(from, to))};{typed(max(from, to))}\n") }
   today = 20_000
-  Study(bearings.read(shop, Reasons([], []), today), runs.read(mill, today), Goal {
-    season: 5,
-    target: 80,
-  })
+  goal = Goal { season: 5, target: 80 }
+  Study(bearings.read(shop, Reasons([], []), today), runs.read(mill, today), goal, today)
 }
 
 // The rows below this title and its headings, with single spaces between their words.

@@ -22,7 +22,7 @@ pub fn life(days: Size, outcome: Outcome, position: Str = "A") -> Life {
 
 pub fn study_of(lives: [Life]) -> Study {
   mill = Calendar([Run { first: 1, last: last_day }])
-  Study(lives.map(each => each.bearing), mill, Goal { season: 200, target: 80 })
+  Study(lives.map(each => each.bearing), mill, Goal { season: 200, target: 80 }, last_day)
 }
 
 pub type Age = Int where 0 <= it <= 3000

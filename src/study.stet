@@ -1,7 +1,7 @@
 // Takes the records through every step, to all that the report and the plot show.
 import ./advice { Fit, Forecast, Goal, SeasonDays }
 import ./bearings { Bearing }
-import ./calendar { Calendar }
+import ./calendar { Calendar, Day }
 import ./likelihood
 import ./lives { Life }
 import ./ranks { Point }
@@ -12,6 +12,7 @@ import ./weibull
 pub type Study {
   pub readonly goal: Goal,
   pub readonly mill: Calendar,
+  pub readonly today: Day,
   pub readonly lives: List<Life>,
   pub readonly points: List<Point>,
   pub readonly fit: Fit?,
@@ -23,8 +24,8 @@ pub type Study {
     }
   }
 
-pub fn Study.new(records: [Bearing], mill: Calendar, goal: Goal) -> Study {
-  claim result.goal == goal and identical(result.mill, mill)
+pub fn Study.new(records: [Bearing], mill: Calendar, goal: Goal, today: Day) -> Study {
+  claim result.goal == goal and identical(result.mill, mill) and result.today == today
   claim result.lives.size == records.size
   claim every at in 0..records.size { lives.is_life_of(result.lives[at], records[at], mill) }
   claim result.points.size == result.lives.count(life => life.outcome is :failed and life.days > 0)
@@ -81,7 +82,7 @@ pub fn Study.new(records: [Bearing], mill: Calendar, goal: Goal) -> Study {
     []
   }
 
-  Study { goal, mill, lives: measured, points, fit, forecasts }
+  Study { goal, mill, today, lives: measured, points, fit, forecasts }
 }
 
 fn forecast_all(measured: [Life], fit: Fit, goal: Goal) -> List<Forecast> {

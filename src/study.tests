@@ -48,6 +48,7 @@ test "a stop of any length changes no result" (drawn: List<(Age, Outcome)>, at: 
       Run { first: at + pause + 1, last: samples.last_day + pause },
     ]),
     steady.goal,
+    steady.today + pause,
   )
 
   expect paused.lives.map(each => each.days) == drawn.map(((days, _)) => days)
