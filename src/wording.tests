@@ -21,6 +21,15 @@ test "under wear, the bearings that are due are counted" {
     )
 }
 
+test "there's no all-clear when even a new bearing wouldn't last the season" {
+  worn = [100, 110, 120, 130, 140].map(days => life(days, :failed))
+  expect verdict(worn + [life(125, :running), life(90, :running)])
+    == (
+      "Wear: risk rises with age",
+      "The 80% target is missed by 2 bearings, but a new bearing's chance is no better.",
+    )
+}
+
 test "early failures are blamed on the work, and not on age" {
   expect verdict(drawn_lives(0.5, 60, 1))
     == (
