@@ -33,6 +33,11 @@ pub fn recommendation(study: Study) -> Text {
   // The shop is never told to throw away bearings that age does no harm.
   claim if result.starts_with("Replace") { shows_wear(study) }
 
+  // Nor is it told that nothing is due while a bearing's chance is below the target.
+  claim if result.starts_with("No installed bearing is due") {
+    every forecast in study.forecasts { forecast.chance >= study.goal.target }
+  }
+
   fit = study.fit
     else return "A line needs failures at two different ages, so no chances are given."
   match fit.trend() {
