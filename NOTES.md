@@ -33,6 +33,7 @@
 - A line needs failures at two different ages. Without one, the lives and points are still shown, but
   no chances are, and the command succeeds.
 - Chances are rounded down to whole percents, and are never above 99%. The advice goes by that number.
+- Under wear, if bearings miss the target but a new one's chance is no better, the advice says so.
 - A date after today (in UTC) is refused, so a planned season can't age a bearing.
 - Two bearings in one position at the same time are refused. Two stays may share the day of a swap,
   so a repeated row isn't noticed if its bearing went in and came out on one day. Runs may overlap.

@@ -73,7 +73,8 @@ range, the likeliest line is used instead, and a caution says so.
   its chance is below both the target and a new bearing's.
 - The headline begins with "Wear" exactly when that slope and low end are above 1, and with "Early
   failures" exactly when the slope and the high end are below 1. The advice begins with "Replace"
-  exactly when a bearing is marked, and so never without wear.
+  exactly when a bearing is marked, and so never without wear. It never says "No installed bearing is
+  due" while a bearing's chance is below the target.
 
 The proofs are about runs that finish, and don't rule out a crash.
 

@@ -50,12 +50,18 @@ pub fn recommendation(study: Study) -> Text {
 
 fn replacements(study: Study) -> Text {
   count = study.forecasts.count(forecast => forecast.should_replace)
-  if count == 0 {
-    return "No installed bearing is due for replacement before the next season."
+  if count > 0 {
+    return "Replace {counted(count, "bearing")} whose chance of lasting the next season"
+      + " is below {study.goal.target}%."
   }
 
-  "Replace {counted(count, "bearing")} whose chance of lasting the next season"
-    + " is below {study.goal.target}%."
+  below = study.forecasts.count(forecast => forecast.chance < study.goal.target)
+  if below > 0 {
+    return "The {study.goal.target}% target is missed by {counted(below, "bearing")},"
+      + " but a new bearing's chance is no better."
+  }
+
+  "No installed bearing is due for replacement before the next season."
 }
 
 // Labels and their values.
