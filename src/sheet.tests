@@ -68,6 +68,18 @@ test "rows that are caught between two stray quotes aren't lost" {
   }
 }
 
+test "a row between stray quotes isn't lost for having a bad date, or following the headings" {
+  (text, line) = each(
+    ("position,date,reason,note\nA,2/1/2026,worn,\"\nB,3/1/26,worn,\"\n", 2),
+    ("position,date,reason,\"shaft\nA,2/1/2026,worn,5\"\nB,3/1/2026,worn,\n", 1),
+  )
+
+  expect read_sample(text) fails Problem {
+    line,
+    message: "a quote in this row runs on into the rows below",
+  }
+}
+
 test "a note can have several lines" {
   note = each("hot, loud, dry,\nthen, at last, worn", "since\n2026-01-02", "a, b, c, 2026-01-02")
   expect read_sample("position,reason,note\nA,worn,\"{note}\"\nB,,\n").map(row => row.cells[0])
