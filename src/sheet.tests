@@ -80,6 +80,32 @@ test "a row between stray quotes isn't lost for having a bad date, or following 
   }
 }
 
+table Filling | words: Str {
+  blank       | ""
+  name        | "Moenda"
+  date        | "2/1/2026"
+  bad_date    | "2/1/26"
+}
+
+type Fillings = List<[Filling; 4]> where 2 <= it.size <= 5
+
+test "two stray quotes never hide a row, wherever they are" (body: Fillings, one: u8, other: u8) {
+  (separator, ending) = each((",", "\n"), (";", "\r\n"))
+  var lines: List<List<Text>> = [["before", "position", "reason", "after"]]
+  for row in body { lines.push(row.map(cell => copy cell.words)) }
+
+  // One quote begins a cell, and the other ends a cell on a later line.
+  first = Int(one) % (lines.size - 1)
+  last = first + 1 + Int(other) % (lines.size - 1 - first)
+  lines[first][each(0..4)].insert(0, "\"")
+  lines[last][each(0..4)].add("\"")
+  text = lines.map(cells => cells.join(separator) + ending).join("")
+
+  // Headings that take in every row leave none, which each file's reader refuses.
+  found = read_sample(text) catch Problem(_) { return }
+  expect found.is_empty() and first == 0 and last == body.size
+}
+
 test "a note can have several lines" {
   note = each("hot, loud, dry,\nthen, at last, worn", "since\n2026-01-02", "a, b, c, 2026-01-02")
   expect read_sample("position,reason,note\nA,worn,\"{note}\"\nB,,\n").map(row => row.cells[0])
