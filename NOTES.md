@@ -38,8 +38,9 @@
 - Two bearings in one position at the same time are refused. Two stays may share the day of a swap,
   so a repeated row isn't noticed if its bearing went in and came out on one day. Runs may overlap.
 - Two columns with the same heading are refused, even if neither is used.
-- A quoted cell may have several lines, unless it has a whole row's worth of cells with a date among
-  them. That's taken for rows caught between two stray quotes, such as ditto marks, and is refused.
+- A quoted cell may have several lines. It's refused if two lines would be whole rows without its
+  quotes, or if it has a row's worth of cells with a date among them. That's taken for rows caught
+  between two stray quotes, such as ditto marks. A caught row that also lacks cells passes for a note.
 - `--failure` and `--healthy` overrule the known reasons. Giving one reason to both is refused.
 - The plot is never saved over either of the input files.
 - There's a caution for more than 240 days in a row with no run. While a bearing is installed, that

@@ -26,12 +26,10 @@ pub fn rows(bytes: [u8], columns: [Column]) -> List<Row> {
 fn rows_of_text(text: Str, columns: [Column]) -> List<Row> {
   separator = csv.guess_separator(text)
   var reader = csv.named_reader(text, separator), found = List<Row>()
+  refuse_caught_rows(reader.names, reader.line, separator)
   places = columns.map(column => find_column(reader.names, reader.line, column))
   while reader.next() {
-    if reader.row.any(cell => holds_a_row(cell, separator, reader.names.size)) {
-      fail Problem { line: reader.line, message: "a quote in this row runs on into the rows below" }
-    }
-
+    refuse_caught_rows(reader.row, reader.line, separator)
     if reader.row.all(cell => unicode.trim(cell).is_empty()) { continue }
     found.push(Row {
       line: reader.line,
@@ -43,7 +41,22 @@ fn rows_of_text(text: Str, columns: [Column]) -> List<Row> {
 }
 
 // Two stray quotes in a column, such as ditto marks, are valid CSV for one cell with all that lies
-// between them. Unlike a long note, that has a whole row's worth of cells, with a date among them.
+// between them.
+fn refuse_caught_rows(cells: [Text], line: Int, separator: csv.Separator) {
+  if lines_up_as_rows(cells, separator)
+      or cells.any(cell => holds_a_row(cell, separator, cells.size)) {
+    fail Problem { line, message: "a quote in this row runs on into the rows below" }
+  }
+}
+
+// Whether two of a row's lines would each be a whole row, but for the quotes that join them.
+fn lines_up_as_rows(cells: [Text], separator: csv.Separator) -> Bool {
+  unquoted = cells.map(cell => if cell.has('\n') { cell[..] } else { "" }).join("{Char(separator)}")
+  unquoted.lines().count(line => line.split(separator).count() == cells.size) >= 2
+}
+
+// Rows with a cell too many don't line up. But unlike a long note, they have a whole row's worth of
+// cells, with a date among them.
 fn holds_a_row(cell: Str, separator: csv.Separator, width: Int) -> Bool {
   if not cell.has('\n') { return false }
   parts = cell.split(separator).list()
