@@ -22,6 +22,11 @@ test "a Brazilian spreadsheet is read, in UTF-8 or Latin-1" {
   expect read_sample(text.char_list().map(letter => u8(Int(letter)))) == expected
 }
 
+test "the dashes and quotation marks that Excel saves are read" {
+  saved = concat(["position;motivo\r\nBomba d", [0x92, 0xe1], "gua ", [0x96], " LA;falha\r\n"])
+  expect read_sample(saved) == [Row { line: 2, cells: ["Bomba d’água – LA", "falha"] }]
+}
+
 test "a damaged sheet is refused" {
   expect read_sample("") fails Problem { line: 1, .. }
   expect read_sample("position\nA\n") fails Problem {
