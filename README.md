@@ -24,8 +24,8 @@ It exits with 1 for a mistake in the records, 2 for a wrong command or a file th
 and 3 if the output couldn't be written.
 
 ## The two files
-Both are CSV, with commas or semicolons, in UTF-8 or Latin-1. Dates are `2026-04-30` or
-`30/04/2026`. Case and accents don't matter in headings and reasons, and other columns are ignored.
+Both are CSV, with commas or semicolons, in UTF-8, Windows-1252 or Latin-1. Dates are `2026-04-30`
+or `30/04/2026`. Case and accents don't matter in headings and reasons, and other columns are ignored.
 
 The first has a row for each bearing. One that's still installed has no removal date and no reason.
 The headings may also be `posição`, `instalação`, `remoção` and `motivo`.

@@ -1,4 +1,5 @@
 // Reads a CSV file as a spreadsheet in Brazil or elsewhere would have saved it.
+import charset
 import csv
 import text_search
 import time
@@ -17,7 +18,12 @@ pub data Row { line: Int, cells: List<Text> }
 // Returns the rows that aren't blank. Other columns are ignored.
 pub fn rows(bytes: [u8], columns: [Column]) -> List<Row> {
   // Excel on a Brazilian computer doesn't save UTF-8 unless it's asked to.
-  text: Text = if bytes.utf8() is some(utf8) { utf8 } else { Text.from_latin1(bytes) }
+  text: Text = if bytes.utf8() is some(utf8) {
+    utf8
+  } else {
+    charset.table_for(:windows_1252).decode_lossy(bytes)
+  }
+
   rows_of_text(text, columns) catch csv.ParseError(e) {
     fail Problem { line: e.line, message: "{e.kind.message()}" }
   }
