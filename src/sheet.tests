@@ -10,6 +10,16 @@ test "columns are found by heading, and blank rows are passed over" {
     == [Row { line: 2, cells: ["A", "worn"] }, Row { line: 5, cells: ["B, top", ""] }]
 }
 
+test "other columns and blank rows don't get a sheet refused" {
+  text = each(
+    "position;reason;obs;obs\nA;worn;;\n",
+    "position;reason;obs (brand, size, lot, cost)\nA;worn;SKF, 6310, 4, high\n",
+    ";;\nposition;reason;obs\nA;worn;\n",
+  )
+
+  expect read_sample(text).map(row => row.cells) == [["A", "worn"]]
+}
+
 test "a row isn't blank if it has only a note" {
   expect read_sample("position,reason,note\n,,seized in May\n")
     == [Row { line: 2, cells: ["", ""] }]
