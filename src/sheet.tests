@@ -20,6 +20,27 @@ test "other columns and blank rows don't get a sheet refused" {
   expect read_sample(text).map(row => row.cells) == [["A", "worn"]]
 }
 
+table Remark | words: Str {
+  blank      | ""
+  word       | "obs"
+  commas     | "brand, size, lot, cost, shaft"
+  bars       | "a|b|c|d|e|f"
+  lines      | "\"hot;\nloud\""
+}
+
+// The heading and the cell of each column that isn't asked for.
+type Others = List<(Remark, Remark)> where it.size <= 3
+
+test "only the columns that are asked for matter" (left: Others, right: Others, gap: Bool) {
+  separator = each(";", "\t")
+  headings =
+    left.map(other => other.0.words) + ["position", "reason"] + right.map(other => other.0.words)
+  cells = left.map(other => other.1.words) + ["A", "worn"] + right.map(other => other.1.words)
+  blank: Text = if gap { separator.repeat(cells.size - 1) + "\n" } else { "" }
+  text = "{blank}{headings.join(separator)}\n{blank}{cells.join(separator)}\n{blank}"
+  expect read_sample(text).map(row => row.cells) == [["A", "worn"]]
+}
+
 test "a row isn't blank if it has only a note" {
   expect read_sample("position,reason,note\n,,seized in May\n")
     == [Row { line: 2, cells: ["", ""] }]
