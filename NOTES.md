@@ -37,7 +37,7 @@
 - A date after today (in UTC) is refused, so a planned season can't age a bearing.
 - Two bearings in one position at the same time are refused. Two stays may share the day of a swap,
   so a repeated row isn't noticed if its bearing went in and came out on one day. Runs may overlap.
-- Two columns with the same heading are refused, even if neither is used.
+- The headings are the first row that isn't blank. Only a column that's used has to be headed once.
 - A quoted cell may have several lines. It's refused if two lines would be whole rows without its
   quotes, or if it has a row's worth of cells with a date among them. That's taken for rows caught
   between two stray quotes, such as ditto marks. A caught row that also lacks cells passes for a note.

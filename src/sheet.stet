@@ -30,13 +30,18 @@ pub fn rows(bytes: [u8], columns: [Column]) -> List<Row> {
 }
 
 fn rows_of_text(text: Str, columns: [Column]) -> List<Row> {
-  separator = csv.guess_separator(text)
-  var reader = csv.named_reader(text, separator), found = List<Row>()
-  refuse_caught_rows(reader.names, reader.line, separator)
-  places = columns.map(column => find_column(reader.names, reader.line, column))
+  separator = choose_separator(text, columns)
+  var reader = csv.reader(text, separator), found = List<Row>()
+  headings = read_headings(edit reader)
+  refuse_caught_rows(headings, reader.line, separator)
+  places = columns.map(column => find_column(headings, reader.line, column))
   while reader.next() {
+    if reader.row.size != headings.size {
+      fail csv.ParseError { line: reader.line, kind: :wrong_cell_count }
+    }
+
     refuse_caught_rows(reader.row, reader.line, separator)
-    if reader.row.all(cell => unicode.trim(cell).is_empty()) { continue }
+    if is_blank(reader.row) { continue }
     found.push(Row {
       line: reader.line,
       cells: places.map(at => copy unicode.trim(reader.row[at])),
@@ -45,6 +50,34 @@ fn rows_of_text(text: Str, columns: [Column]) -> List<Row> {
 
   found
 }
+
+const separators: List<csv.Separator> = [',', ';', '\t', '|']
+
+// Commas in another column can mislead the guess, so a separator that gives all the headings wins.
+// If none does, reading by the guess says what's wrong.
+fn choose_separator(text: Str, columns: [Column]) -> csv.Separator {
+  guess = csv.guess_separator(text)
+  for separator in [guess] + separators {
+    var reader = csv.reader(text, separator)
+    headings = read_headings(edit reader) catch csv.ParseError(_) { continue }
+    if columns.all(column => headings.any(heading => column.is_headed(heading))) {
+      return separator
+    }
+  }
+
+  guess
+}
+
+// The first row that isn't blank.
+fn read_headings(edit reader: csv.Reader) -> List<Text> {
+  while reader.next() {
+    if not is_blank(reader.row) { return reader.row }
+  }
+
+  []
+}
+
+fn is_blank(cells: [Text]) -> Bool { cells.all(cell => unicode.trim(cell).is_empty()) }
 
 // Two stray quotes in a column, such as ditto marks, are valid CSV for one cell with all that lies
 // between them.
@@ -71,14 +104,17 @@ fn holds_a_row(cell: Str, separator: csv.Separator, width: Int) -> Bool {
 }
 
 fn find_column(headings: [Text], line: Int, column: Column) -> Int {
-  keys = [key(column.english), key(column.portuguese)]
   names = "\"{column.english}\" or \"{column.portuguese}\""
-  if headings.count(heading => keys.has(key(heading))) > 1 {
+  if headings.count(heading => column.is_headed(heading)) > 1 {
     fail Problem { line, message: "more than one column is headed {names}" }
   }
 
-  headings.find_where(heading => keys.has(key(heading)))
+  headings.find_where(heading => column.is_headed(heading))
     else fail Problem { line, message: "no column is headed {names}" }
+}
+
+fn Column.is_headed(self, heading: Str) -> Bool {
+  [key(@english), key(@portuguese)].has(key(heading))
 }
 
 // Words that people typed mean the same if they have the same key.

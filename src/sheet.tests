@@ -70,7 +70,12 @@ test "a damaged sheet is refused" {
     message: `more than one column is headed "reason" or "motivo"`,
   }
 
+  expect read_sample("position,reason,reason\n") fails Problem { line: 1, .. }
   expect read_sample("position,reason\nA,worn\nB,worn,twice\n") fails Problem { line: 3, .. }
+  expect read_sample("position,reason,note\nA,worn\n") fails Problem {
+    line: 2,
+    message: "a row has a different number of cells than the header",
+  }
 }
 
 test "the day comes before the month" {
