@@ -197,6 +197,15 @@ test "no bearing sits through a long stop without a caution" (ran: Runs, stays: 
   })
 }
 
+test "a row that's typed twice is noticed, even if its bearing lasted one day" with scenarios {
+  with_mill(() => {
+    row = "A,2019-05-20,2019-05-20,seized"
+    write_file("b", "{sample_bearings}\n{row}\n{row}\n")
+    expect run_command("b r").stdout
+      .contains("Caution: Line 12 repeats an earlier row, and is counted as another bearing.\n")
+  })
+}
+
 test "one failure gives lives, but no chances" with scenarios {
   with_mill(() => {
     report = run_command("b r --healthy spalling --healthy wear").stdout
