@@ -1,7 +1,9 @@
 import ./advice { Goal }
 import ./bearings { Bearing }
 import ./calendar { Calendar, Run }
+import ./reasons { Reasons }
 import ./samples { life, study_of }
+import ./sheet
 
 // Today is the latest of these days.
 fn stops_with(installed: [Day], runs: [(Day, Day)]) -> List<(Day, Day)> {
@@ -74,4 +76,39 @@ test "the target only matters under wear, and a new bearing may just meet it" {
   found = list(Study(study.lives.map(each => each.bearing), study.mill, goal, study.today))
   expect found.any(caution => caution.starts_with("Even a new bearing"))
     == (excess == 1 and fit.trend() is :wear)
+}
+
+type Stay = Int where 0 <= it <= 2
+type Stays = List<Stay> where it.size <= 5
+
+fn cautions_for(rows: [Text]) -> List<Text> {
+  text = "position,installed,removed,reason\n{rows.join("\n")}"
+  mill = Calendar([Run { first: 0, last: 30 }])
+  list(Study(bearings.read(text, Reasons([], []), 30), mill, Goal { season: 5, target: 80 }, 30))
+}
+
+test "a row that's typed twice is refused or mentioned" (
+  stays: Stays,
+  pick: u8,
+  in_capitals: Bool,
+) {
+  // One bearing follows another in the same position, and each comes out for its own reason.
+  reasons = ["wear", "seized", "overhaul", "fatigue", "preventive"]
+  var rows = List<Text>(), day = 1
+  for at, stay in stays {
+    rows.push("a,{day}/1/1970,{day + stay}/1/1970,{reasons[at]}")
+    day += stay
+  }
+
+  rows.push("a,{day}/1/1970,,")
+  expect not cautions_for(rows).any(caution => caution.starts_with("Line"))
+
+  again = rows[Int(pick) % rows.size]
+  rows.push(if in_capitals { again.upper_ascii() } else { again })
+  found = cautions_for(rows) catch sheet.Problem(problem) {
+    expect problem.message.contains("still held the bearing")
+    return
+  }
+
+  expect found.any(caution => caution.starts_with("Line {rows.size + 1} repeats an earlier row"))
 }
