@@ -35,8 +35,9 @@
 - Chances are rounded down to whole percents, and are never above 99%. The advice goes by that number.
 - Under wear, if bearings miss the target but a new one's chance is no better, the advice says so.
 - A date after today (in UTC) is refused, so a planned season can't age a bearing.
-- Two bearings in one position at the same time are refused. Two stays may share the day of a swap,
-  so a repeated row isn't noticed if its bearing went in and came out on one day. Runs may overlap.
+- Two bearings in one position at the same time are refused. Two stays may share the day of a swap.
+  So if a bearing went in and came out on one day, a repeat of its row counts, with a caution.
+- Runs may overlap.
 - The headings are the first row that isn't blank. Only a column that's used has to be headed once.
 - A quoted cell may have several lines. It's refused if two lines would be whole rows without its
   quotes, or if it has a row's worth of cells with a date among them. That's taken for rows caught

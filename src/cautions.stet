@@ -1,5 +1,6 @@
 // Reasons to doubt a study, although its records could be read.
 import ./calendar { Day }
+import ./sheet
 import ./study { Study }
 import ./wording { counted, date }
 
@@ -13,6 +14,10 @@ pub fn list(study: Study) -> List<Text> {
     "No running days are listed from {date(first)} to {date(last)}."
       + " If the mill ran then, the lives are too short."
   })
+
+  for line in repeated_lines(study) {
+    found.push("Line {line} repeats an earlier row, and is counted as another bearing.")
+  }
 
   unranked = study.lives.count(life => life.outcome is :failed and life.days == 0)
   if unranked > 0 {
@@ -54,4 +59,19 @@ fn long_stops(study: Study) -> List<(Day, Day)> {
   }
 
   stops
+}
+
+// Two bearings can go in and come out of one position on the same day, so such rows aren't refused
+// as an overlap. But if they're alike, one was probably typed twice.
+fn repeated_lines(study: Study) -> List<Int> {
+  var seen = Set<(Text, Day, Text)>(), lines = List<Int>()
+  for life in study.lives {
+    bearing = life.bearing
+    removal = bearing.removal else continue
+    if removal.day != bearing.installed { continue }
+    row = (sheet.key(bearing.position), removal.day, sheet.key(removal.reason))
+    if seen.has(row) { lines.push(bearing.line) } else { seen.add(row) }
+  }
+
+  lines
 }
