@@ -55,6 +55,11 @@ test "without a line, nothing is advised" {
     )
 }
 
+test "an age that a flat line puts far beyond any life isn't spelled out" {
+  study = study_of([life(1, :failed), life(3, :failed)] + List.filled(100, life(453, :running)))
+  expect figures(study).has(("63.2% fail by (η)", "over 99999 days"))
+}
+
 test chance {
   0  => "<1%"
   1  => "1%"
