@@ -66,6 +66,17 @@ test "any lives have all their words on the page" (drawn: List<(Age, Outcome)>) 
   check_page(samples.named_study(drawn))
 }
 
+type Few = Int where 1 <= it <= 40
+
+test "the flattest and the steepest lines have all their words on the page" (
+  gap: Few,
+  others: Few,
+) {
+  (age, outcome, others_age) = each((1, Outcome.running, 3000), (2900, Outcome.failed, 2900))
+  failures = [life(age, :failed), life(age + each(1, gap), :failed)]
+  check_page(study_of(failures + List.filled(others, life(others_age, outcome))))
+}
+
 test "every caution is on the page" {
   study = samples.study_like(:bad_batch)
   shown = Picture(draw(study)).find("text", "caution").map(text => text.words)
@@ -93,12 +104,15 @@ fn check_verdict(picture: Picture, study: Study) {
   expect lines[lines.size - 1].y < picture.frame().y
 }
 
-// Each figure is level with its label, beside the paper.
+// Each figure is level with its label, beside the paper, and clear of it. In the page's font, a
+// label's letters average under 6.3 pixels, and a bold digit is under 7.3.
 fn check_figures(picture: Picture, study: Study) {
   beside = picture.shapes.filter(shape => shape.tag == "text" and shape.x > picture.frame().x2)
   for (label, value) in wording.figures(study) {
     found = beside.first_where(text => text.words == label) else panic("the label is shown")
-    expect beside.filter(text => text.y == found.y).map(text => text.words) == [label, value]
+    level = beside.filter(text => text.y == found.y)
+    expect level.map(text => text.words) == [label, value]
+    expect found.x + 6.3 * F64(label.char_count()) < level[1].x - 7.3 * F64(value.char_count())
   }
 }
 
