@@ -34,6 +34,7 @@
   no chances are, and the command succeeds.
 - Chances are rounded down to whole percents, and are never above 99%. The advice goes by that number.
 - Under wear, if bearings miss the target but a new one's chance is no better, the advice says so.
+- A fitted age above 99,999 days is shown as "over 99999 days". A slope from 100 up has no decimals.
 - A date after today (in UTC) is refused, so a planned season can't age a bearing.
 - Two bearings in one position at the same time are refused. Two stays may share the day of a swap.
   So if a bearing went in and came out on one day, a repeat of its row counts, with a caution.

@@ -75,8 +75,8 @@ pub fn figures(study: Study) -> List<(Text, Text)> {
 
   fit = study.fit else return found
   found + [
-    ("Slope (β)", fit.line.slope.to_fixed(2)),
-    ("95% range of the slope", "{fit.slopes.low.to_fixed(2)} to {fit.slopes.high.to_fixed(2)}"),
+    ("Slope (β)", slope(fit.line.slope)),
+    ("95% range of the slope", "{slope(fit.slopes.low)} to {slope(fit.slopes.high)}"),
     ("10% fail by (B10)", days(fit.line.age_at(0.1))),
     ("63.2% fail by (η)", days(fit.line.scale)),
     ("Next season", counted(study.goal.season, "day")),
@@ -89,4 +89,12 @@ pub fn counted(count: Int, noun: Str) -> Text {
   if count == 1 { "1 {noun}" } else { "{count} {noun}s" }
 }
 
-fn days(age: F64) -> Text { "{age.to_fixed(if age < 10.0 { 1 } else { 0 })} days" }
+fn slope(value: F64) -> Text {
+  value.to_fixed(if value < 100.0 { 2 } else { 0 })
+}
+
+// A flat line can put an age dozens of digits out, which means nothing and wouldn't fit the plot.
+fn days(age: F64) -> Text {
+  if age > 99_999.0 { return "over 99999 days" }
+  "{age.to_fixed(if age < 10.0 { 1 } else { 0 })} days"
+}

@@ -67,7 +67,14 @@ test chance {
 }
 
 test days {
-  0.26   => "0.3 days"
-  9.94   => "9.9 days"
-  1130.6 => "1131 days"
+  0.26      => "0.3 days"
+  9.94      => "9.9 days"
+  1130.6    => "1131 days"
+  99_999.0  => "99999 days"
+  100_000.0 => "over 99999 days"
+}
+
+test slope {
+  99.99 => "99.99"
+  100.4 => "100"
 }
