@@ -79,8 +79,8 @@ range, the likeliest line is used instead, and a caution says so.
 The proofs are about runs that finish, and don't rule out a crash.
 
 **Only tested:**
-- Splitting a file into rows, reading a date, what each reason means, refusing two bearings in one
-  position, and that good records are accepted.
+- Splitting a file into rows, that each bearing and run has the dates that its row gives, what each
+  reason means, refusing two bearings in one position, and that good records are accepted.
 - The values of the slope, its range and the chances. The fit is compared with a textbook's example
   and with lives drawn from known curves. That Johnson's rule gives the right ranks is tested against
   a count of every possible order of failure.
