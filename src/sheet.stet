@@ -1,5 +1,4 @@
 // Reads a CSV file as a spreadsheet in Brazil or elsewhere would have saved it.
-import charset
 import csv
 import text_search
 import time
@@ -18,15 +17,23 @@ pub data Row { line: Int, cells: List<Text> }
 // Returns the rows that aren't blank. Other columns are ignored.
 pub fn rows(bytes: [u8], columns: [Column]) -> List<Row> {
   // Excel on a Brazilian computer doesn't save UTF-8 unless it's asked to.
-  text: Text = if bytes.utf8() is some(utf8) {
-    utf8
-  } else {
-    charset.table_for(:windows_1252).decode_lossy(bytes)
-  }
-
+  text: Text = if bytes.utf8() is some(utf8) { utf8 } else { from_windows_1252(bytes) }
   rows_of_text(text, columns) catch csv.ParseError(e) {
     fail Problem { line: e.line, message: "{e.kind.message()}" }
   }
+}
+
+// Windows-1252 is Latin-1, but for the bytes from 0x80 to 0x9f. Five of those stand for nothing.
+const windows_signs: List<Char> =
+  "€\u{fffd}‚ƒ„…†‡ˆ‰Š‹Œ\u{fffd}Ž\u{fffd}\u{fffd}‘’“”•–—˜™š›œ\u{fffd}žŸ".char_list()
+
+fn from_windows_1252(bytes: [u8]) -> Text {
+  var text = ""
+  for byte in bytes {
+    text.push_char(if byte is 0x80..=0x9f { windows_signs[Int(byte) - 0x80] } else { Char(byte) })
+  }
+
+  text
 }
 
 fn rows_of_text(text: Str, columns: [Column]) -> List<Row> {

@@ -58,6 +58,8 @@ test "the dashes and quotation marks that Excel saves are read" {
   expect read_sample(saved) == [Row { line: 2, cells: ["Bomba d’água – LA", "falha"] }]
 }
 
+expect from_windows_1252([0x7f, 0x80, 0x81, 0x9f, 0xa0, 0xff]) == "\u{7f}€\u{fffd}Ÿ\u{a0}ÿ"
+
 test "a damaged sheet is refused" {
   expect read_sample("") fails Problem { line: 1, .. }
   expect read_sample("position\nA\n") fails Problem {
