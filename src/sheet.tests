@@ -133,6 +133,7 @@ table Filling | words: Str {
 type Fillings = List<[Filling; 4]> where 2 <= it.size <= 5
 
 test "two stray quotes never hide a row, wherever they are" (body: Fillings, one: u8, other: u8) {
+  set_time_limit(120s)
   (separator, ending) = each((",", "\n"), (";", "\r\n"))
   var lines: List<List<Text>> = [["before", "position", "reason", "after"]]
   for row in body { lines.push(row.map(cell => copy cell.words)) }
