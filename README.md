@@ -55,6 +55,22 @@ The ranks are Johnson's, with Benard's approximation, and the line is fitted to 
 squares. The range comes from the likelihood of all the lives. If that line's slope is outside the
 range, the likeliest line is used instead, and a caution says so.
 
+## Limits
+- One line is fitted to the whole file, so keep bearings of different kinds or duties in different
+  files. Each row is a new bearing, whose life starts at zero.
+- A worn bearing stays unmarked when a new one's chance is no better, as when both are under 1%. If
+  that leaves none marked, the advice says that the target is missed.
+- The 80% target doesn't weigh any costs, and wear is only stated once the 95% range shows it.
+- The season comes from the record's last 365 days even if the record is shorter. So a record of 20
+  days gives a season of 20 days, with no caution.
+- There's a caution for more than 240 days in a row with no run. While a bearing is installed, that
+  includes the days from the last listed run to today. Runs that are less out of date get no caution,
+  even if a bearing has failed since, because failures are often found in the off-season.
+- Rows that are caught between two stray quotes are refused, but one that also lacks cells passes for
+  a note.
+- The report always goes to standard output, so with `-o /dev/stdout` it follows the SVG.
+- The output is in English.
+
 ## How sure it is
 **Proved,** from the rows of the two files to the results that are handed to the report and plot:
 - If a file is accepted, each of its rows has become one bearing or one run, with no date after
