@@ -19,6 +19,7 @@ records are made up, and its report begins:
 | `--season DAYS` | The running days in the next season. By default, as many as in the record's last 365 days. |
 | `--target PERCENT` | Under wear, a bearing with less chance than this is marked "replace". It's 80 by default. |
 | `--failure REASON`, `--healthy REASON` | Says what one of the shop's reasons for removal means. Each can be repeated. |
+| `--today DATE` | Stands for today in every rule, so that a report can be made again later. A record with a later date is refused. It's in either of the records' date forms, and can't be after the real today (in UTC), which is the default. |
 
 It exits with 1 for a mistake in the records, 2 for a wrong command or a file that can't be read,
 and 3 if the output couldn't be written.

@@ -5,6 +5,7 @@ import system
 import time
 import ./advice { Goal, SeasonDays, Target }
 import ./bearings
+import ./calendar { Day }
 import ./plot
 import ./reasons { Reasons }
 import ./report
@@ -21,6 +22,7 @@ data Options {
   target: Target = 80,   // under wear, replace a bearing whose chance is below this
   failures: List<Text>,  // a reason for removal that means the bearing had failed
   healthy: List<Text>,   // a reason for removal that means it hadn't
+  today: Text?,          // make the report as of this date, such as 2026-04-30 or 30/04/2026
 }
 
 Options is cli.Cli {
@@ -30,7 +32,8 @@ Options is cli.Cli {
   season as "--season DAYS",
   target as "--target PERCENT",
   failures as "--failure REASON",
-  healthy as "--healthy REASON"
+  healthy as "--healthy REASON",
+  today as "--today DATE"
 }
 
 // Why the command gave up.
@@ -60,12 +63,41 @@ fn save_plot(study: Study, out: cli.File, options: Options) {
   }
 }
 
-fn run(options: Options) {
+// The day that every rule takes for today.
+fn choose_today(given: Text?, real_today: Day) -> Day {
+  claim if given is none { succeeds and result == real_today }
+
+  // A date that's given is accepted on that day and on every later one, and always means the same.
+  claim if given is some(typed) {
+    if sheet.parse_date(typed) is some(date) and date.day_number() <= real_today {
+      succeeds and result == date.day_number()
+    } else {
+      fails
+    }
+  }
+
+  typed = given else return real_today
+  date = sheet.parse_date(typed) else fail Stop {
+    exit_code: bad_command,
+    message: "--today: expected a date such as 2026-04-30 or 30/04/2026, but found \"{typed}\"",
+  }
+
+  if date.day_number() > real_today {
+    fail Stop { exit_code: bad_command, message: "--today: {date} is in the future" }
+  }
+
+  date.day_number()
+}
+
+fn run(options: Options, real_today: Day) {
+  // No rule can look at the clock for itself, and so get around --today.
+  claim never uses Clock
+
   reasons = Reasons(options.failures, options.healthy) catch e {
     fail Stop { exit_code: bad_command, message: "\"{e.reason}\" is both --failure and --healthy" }
   }
 
-  today = time.date(Clock.now()).day_number()
+  today = choose_today(options.today, real_today)
   records = load(options.bearings, bytes => bearings.read(bytes, reasons, today))
   mill = load(options.runs, bytes => runs.read(bytes, today))
   goal = Goal { season: options.season else usual_season(mill), target: options.target }
@@ -78,7 +110,7 @@ fn run(options: Options) {
 
 fn main() -> u8 {
   options = cli.read<Options>("bearing-life") catch e { return cli.report(e) }
-  run(options) catch stop {
+  run(options, time.date(Clock.now()).day_number()) catch stop {
     return io.report(stop.exit_code, "bearing-life: {system.unquoted_line(stop.message)}")
   }
 

@@ -33,6 +33,37 @@ fn with_mill(scene: fn()) {
   })
 }
 
+// Four seasons of 214 days.
+const four_seasons = """
+  from,to
+  2023-05-01,2023-11-30
+  2024-05-01,2024-11-30
+  2025-05-01,2025-11-30
+  2026-05-01,2026-11-30
+
+  """
+
+const worn_rolls = """
+  position,installed,removed,reason
+  Roll 1,2023-03-01,2025-05-02,wear
+  Roll 1,2025-05-02,,
+  Roll 2,2023-03-01,2025-09-09,wear
+  Roll 2,2025-09-09,,
+  Roll 3,2023-03-01,2026-05-08,wear
+  Roll 3,2026-05-08,,
+  Roll 4,2023-03-01,2026-07-17,wear
+  Roll 4,2026-07-17,,
+  Roll 5,2023-03-01,2026-10-05,wear
+  Roll 5,2026-10-05,,
+  Roll 6,2023-03-01,,
+
+  """
+
+// The scene begins on the simulated clock's own first day, which is 2027-03-01.
+fn with_records(shop: Str, mill: Str, scene: fn()) {
+  scenarios.run(main, autostart: false, files: [("b.csv", shop), ("r.csv", mill)], scene)
+}
+
 fn refusal(exit_code: u8, message: Str) -> CommandResult {
   CommandResult { exit_code, stderr: "bearing-life: {message}\n" }
 }
@@ -143,6 +174,53 @@ test "it's noticed when the latest season was never added to the runs" with scen
     caution = "Caution: No running days are listed from 2019-11-27 to 2021-01-20."
     expect run_command("b r -o p.svg").stdout.contains(caution)
     expect (read_file("p.svg") else "").contains(caution)
+  })
+}
+
+test "a record that's later than --today is refused" with scenarios {
+  with_records(worn_rolls, four_seasons, () => {
+    expect run_command("b.csv r.csv --today 2026-11-30").exit_code == 0
+    expect run_command("b.csv r.csv --today 2026-11-29")
+      == refusal(1, "r.csv:5: 2026-11-30 is in the future")
+    expect run_command("b.csv r.csv --today 04/10/2026")
+      == refusal(1, "b.csv:10: 2026-10-05 is in the future")
+  })
+}
+
+test "--today can be the real today, but no later" with scenarios {
+  later = each("2027-03-02", "2999-01-01")
+  with_records(worn_rolls, four_seasons, () => {
+    expect run_command("b.csv r.csv --today 2027-03-01") == run_command("b.csv r.csv")
+    expect run_command("b.csv r.csv --today {later}")
+      == refusal(2, "--today: {later} is in the future")
+  })
+}
+
+test "--today has to be a date" with scenarios {
+  typed = each("", "yesterday", "3/1/20", "29/02/2019", "2020/01/03")
+  with_mill(() => {
+    expect run_command("b r --today={typed}") == refusal(
+      2,
+      "--today: expected a date such as 2026-04-30 or 30/04/2026, but found \"{typed}\"",
+    )
+  })
+}
+
+type Wait = Int where 0 <= it <= 1200
+
+test "--today makes that day's report and plot again" (until_made: Wait, until_remade: Wait)
+    with scenarios {
+  with_mill(() => {
+    move_clock(24h * until_made)
+    day = time.date(Clock.now())
+    made = run_command("b r -o made.svg")
+    expect made.exit_code == 0
+
+    move_clock(24h * until_remade)
+    for typed in ["{day}", "{day.day}/{day.month}/{day.year}"] {
+      expect run_command("b r -o remade.svg --today {typed}") == made
+      expect read_file("remade.svg") == read_file("made.svg")
+    }
   })
 }
 

@@ -142,7 +142,7 @@ pub fn Row.past_day(self, cell: Str, today: Day) -> Day {
 }
 
 // With slashes the day comes first, as it does in Brazil.
-fn parse_date(cell: Str) -> time.Date? {
+pub fn parse_date(cell: Str) -> time.Date? {
   [day, month, year] = cell.split('/').list() else return time.Date.parse(cell)
   time.Date.parse("{year}-{month.pad_start(2, '0')}-{day.pad_start(2, '0')}")
 }
