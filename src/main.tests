@@ -177,6 +177,39 @@ test "it's noticed when the latest season was never added to the runs" with scen
   })
 }
 
+const too_long = "the run lasts more than 365 days. Check the years, or split the run if the mill really never stopped"
+
+test "a run that begins in a mistyped year is refused" with scenarios {
+  with_records(worn_rolls, four_seasons.replace("2025-05-01", "2015-05-01"), () => {
+    expect run_command("b.csv r.csv --today 2027-01-05") == refusal(1, "r.csv:4: {too_long}")
+  })
+}
+
+test "a mill that ran for all of a leap year has to split the run" with scenarios {
+  expected = """
+    Too few failures to fit a line
+    A line needs failures at two different ages, so no chances are given.
+
+    Failed            0
+    Removed healthy   0
+    Still installed   1
+    Last running day  2024-12-31
+
+    Service lives, in running days
+    Position  Installed   Removed  Outcome        Days
+    Pump      2024-01-01           still running   366
+
+    """
+
+  pump = "position,installed,removed,reason\nPump,2024-01-01,,\n"
+  with_records(pump, "from,to\n2024-01-01,2024-12-31\n", () => {
+    expect run_command("b.csv r.csv --today 2025-08-28") == refusal(1, "r.csv:2: {too_long}")
+
+    write_file("r.csv", "from,to\n2024-01-01,2024-12-30\n2024-12-30,2024-12-31\n")
+    expect run_command("b.csv r.csv --today 2025-08-28") == CommandResult { stdout: expected }
+  })
+}
+
 test "a record that's later than --today is refused" with scenarios {
   with_records(worn_rolls, four_seasons, () => {
     expect run_command("b.csv r.csv --today 2026-11-30").exit_code == 0
