@@ -3,6 +3,11 @@ import ./calendar { Calendar, Day, Run }
 import ./sheet { Column, Problem, Row }
 
 pub fn read(bytes: [u8], today: Day) -> Calendar {
+  // No run is longer than 365 days, counting both of its dates.
+  claim if succeeds {
+    every run in result.runs { run.last - run.first + 1 <= 365 }
+  }
+
   rows = sheet.rows(bytes, [
     Column { english: "from", portuguese: "início" },
     Column { english: "to", portuguese: "fim" },
