@@ -1,9 +1,7 @@
 # Notes
 
 ## Open questions for the owner
-- **Should runs that overlap, or last over a year, be refused?** They're accepted with no caution, so
-  a mistyped year turns off-seasons into running days. In the example, 22/04/2015 for 22/04/2025
-  leaves 2 bearings marked instead of 10. Refusing them would also refuse a run that's listed twice.
+- **Should runs that overlap be refused?** They're accepted with no caution.
 - **Should the line always be fitted by likelihood?** The line through the ranks is kept if the lives
   allow its slope, but its scale isn't checked. In about 1 in 140 simulated mills with wear, the lives
   ruled that scale out. One such line marked 50 bearings, and 40 with the likeliest scale.
@@ -20,6 +18,7 @@
    it has already run.
 6. A record that can't be understood is refused, with its line. It's never guessed at or skipped.
 7. With `--today`, the same records and options give the same report and plot on any later day.
+8. No accepted run is longer than 365 days, counting both dates.
 
 ## Other rules
 - The days of installation and removal both count if the mill ran, so the day of a swap counts for

@@ -36,7 +36,8 @@ The headings may also be `posição`, `instalação`, `remoção` and `motivo`.
     Shredder drive end,2026-06-03,,
 
 The second has a row for each stretch that the mill ran, including both dates. Every other day was
-idle. The headings may also be `início` and `fim`.
+idle. The headings may also be `início` and `fim`. A run of more than 365 days is refused as a
+mistyped year, so split it if the mill really never stopped.
 
     from,to
     2025-04-14,2025-11-20
@@ -76,6 +77,7 @@ range, the likeliest line is used instead, and a caution says so.
 **Proved,** from the rows of the two files to the results that are handed to the report and plot:
 - If a file is accepted, each of its rows has become one bearing or one run, with no date after
   today. A bearing is only taken to be installed if its row has no removal date and no reason.
+- No accepted run is longer than 365 days.
 - A life is the number of days in the bearing's stay that are in a listed run. Idle days add nothing,
   and a day that's listed twice counts once.
 - The points are the bearings that ran and failed. None is missing, and no bearing that's still

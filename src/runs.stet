@@ -2,6 +2,9 @@
 import ./calendar { Calendar, Day, Run }
 import ./sheet { Column, Problem, Row }
 
+// A longer run is likelier to have a mistyped year, which would count off-seasons as running days.
+const longest_run = 365
+
 pub fn read(bytes: [u8], today: Day) -> Calendar {
   // No run is longer than 365 days, counting both of its dates.
   claim if succeeds {
@@ -30,6 +33,13 @@ fn from_rows(rows: [Row], today: Day) -> Calendar {
     first = row.past_day(row.cells[0], today)
     last = row.past_day(row.cells[1], today)
     if last < first { fail row.problem("the run ends before it starts") }
+    if last - first + 1 > longest_run {
+      fail row.problem(
+        "the run lasts more than {longest_run} days."
+          + " Check the years, or split the run if the mill really never stopped"
+      )
+    }
+
     Run { first, last }
   }))
 }
