@@ -119,6 +119,80 @@ test "the report" with scenarios {
   })
 }
 
+test "eight bearings that outlived two failures have good chances" with scenarios {
+  shop = """
+    position,installed,removed,reason
+    Roll 1,2023-03-01,2025-07-11,wear
+    Roll 1,2025-07-11,,
+    Roll 2,2023-03-01,2025-10-19,wear
+    Roll 2,2025-10-19,,
+    Roll 3,2023-03-01,,
+    Roll 4,2023-03-01,,
+    Roll 5,2023-03-01,,
+    Roll 6,2023-03-01,,
+    Roll 7,2023-03-01,,
+    Roll 8,2023-03-01,,
+    Roll 9,2023-03-01,,
+    Roll 10,2023-03-01,,
+
+    """
+
+  expected = """
+    No clear link between age and risk
+    These records give no reason to replace a bearing for its age.
+    Caution: The line rests on only 2 failures, so the chances are rough.
+
+    Failed                  2
+    Removed healthy         0
+    Still installed         10
+    Last running day        2026-11-30
+    Slope (β)               1.43
+    95% range of the slope  0.10 to 5.40
+    10% fail by (B10)       529 days
+    63.2% fail by (η)       2547 days
+    Next season             214 days
+    A new bearing's chance  97%
+
+    Chance of lasting the next season
+    Position  Days  Chance
+    Roll 3     856     92%
+    Roll 4     856     92%
+    Roll 5     856     92%
+    Roll 6     856     92%
+    Roll 7     856     92%
+    Roll 8     856     92%
+    Roll 9     856     92%
+    Roll 10    856     92%
+    Roll 1     357     94%
+    Roll 2     257     94%
+
+    Failures, as plotted
+    Position  Days  Adjusted rank  Failed by then
+    Roll 1     500           1.18            7.1%
+    Roll 2     600           2.36           16.6%
+
+    Service lives, in running days
+    Position  Installed   Removed     Outcome        Days
+    Roll 2    2025-10-19              still running   257
+    Roll 1    2025-07-11              still running   357
+    Roll 1    2023-03-01  2025-07-11  failed (wear)   500
+    Roll 2    2023-03-01  2025-10-19  failed (wear)   600
+    Roll 3    2023-03-01              still running   856
+    Roll 4    2023-03-01              still running   856
+    Roll 5    2023-03-01              still running   856
+    Roll 6    2023-03-01              still running   856
+    Roll 7    2023-03-01              still running   856
+    Roll 8    2023-03-01              still running   856
+    Roll 9    2023-03-01              still running   856
+    Roll 10   2023-03-01              still running   856
+
+    """
+
+  with_records(shop, four_seasons, () => {
+    expect run_command("b.csv r.csv --today 2027-01-05") == CommandResult { stdout: expected }
+  })
+}
+
 test "the season and the target can be set" with scenarios {
   with_mill(() => {
     expect run_command("b r --season 50").stdout.contains(
