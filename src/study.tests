@@ -2,7 +2,7 @@ import ./advice { Trend }
 import ./bearings { Removal }
 import ./calendar { Run }
 import ./lives { Outcome }
-import ./samples { life }
+import ./samples { Kind, life }
 
 type Age = Int where 0 <= it <= 400
 type Pause = Int where 0 <= it <= 500
@@ -37,6 +37,29 @@ test "a bad batch doesn't condemn the bearings that outlived it" {
   expect study.fit?.trend() == :early_failures
   expect study.forecasts.size == 30 and study.forecasts.all(forecast => forecast.chance > 95)
   expect not study.forecasts.any(forecast => forecast.should_replace)
+}
+
+// By a Weibull line, a bearing of some age adds (age / η)^β to the number of failures to expect.
+fn check_failures_are_accounted_for(study: Study) {
+  line = study.fit?.line else return
+  expected = study.lives.sum(each => (F64(each.days) / line.scale).pow(line.slope))
+  expect (expected / F64(study.points.size)).is_near(1.0, 1e-6)
+}
+
+test "the line accounts for the failures, whatever the lives" (
+  drawn: List<(samples.Age, Outcome)>,
+) {
+  check_failures_are_accounted_for(samples.named_study(drawn))
+}
+
+test "the line accounts for the failures in each kind of study" {
+  check_failures_are_accounted_for(samples.study_like(each(Kind.all)))
+}
+
+test "the flattest and the steepest lines account for the failures" {
+  failures = each([1, 2], [1, 10_000], [9999, 10_000]).map(days => life(days, :failed))
+  others = List.filled(each(0, 1, 2000), life(each(1, 9999, 10_000), :running))
+  check_failures_are_accounted_for(samples.study_of(failures + others))
 }
 
 test "a stop of any length changes no result" (drawn: List<(Age, Outcome)>, at: Age, pause: Pause) {
