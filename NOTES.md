@@ -2,9 +2,6 @@
 
 ## Open questions for the owner
 - **Should runs that overlap be refused?** They're accepted with no caution.
-- **Should the line always be fitted by likelihood?** The line through the ranks is kept if the lives
-  allow its slope, but its scale isn't checked. In about 1 in 140 simulated mills with wear, the lives
-  ruled that scale out. One such line marked 50 bearings, and 40 with the likeliest scale.
 
 ## Rules that must always hold
 1. A day when the mill stood idle never counts toward a bearing's life, and a day when it ran counts
@@ -19,6 +16,8 @@
 6. A record that can't be understood is refused, with its line. It's never guessed at or skipped.
 7. With `--today`, the same records and options give the same report and plot on any later day.
 8. No accepted run is longer than 365 days, counting both dates.
+9. The line accounts for our failures: (age / η)^β, summed over all bearings, equals the number of
+   dots.
 
 ## Other rules
 - The days of installation and removal both count if the mill ran, so the day of a swap counts for

@@ -53,9 +53,15 @@ Each dot is a failure, colored by its reason. Bearings that haven't failed are m
 A slope above 1 means wear, and one below 1 means early failures, but either is only stated if the
 slope's whole 95% range is on that side of 1.
 
-The ranks are Johnson's, with Benard's approximation, and the line is fitted to them by least
-squares. The range comes from the likelihood of all the lives. If that line's slope is outside the
-range, the likeliest line is used instead, and a caution says so.
+The dots' ranks are Johnson's, with Benard's approximation. The line is the likeliest one for all the
+lives, and the figures, the chances and the advice all come from it. The slope's range comes from the
+same likelihood.
+
+**The line can pass beside the dots,** because it isn't drawn through them. A dot's rank only knows
+which bearings outlived that failure, and not by how long. The line uses every bearing's age. If two
+fail at 500 and 600 days while eight still run at 856, a line through the two dots would have most of
+the eight failed already, so the likeliest line is much flatter. If the least-squares slope through
+the dots is outside the range, a caution says to look for a bad batch or a second cause.
 
 ## Limits
 - One line is fitted to the whole file, so keep bearings of different kinds or duties in different
@@ -88,6 +94,8 @@ range, the likeliest line is used instead, and a caution says so.
   take 0.01 for rounding. Each share is between 0 and 100%. This is for up to two million bearings.
 - There's a fit exactly when two bearings that ran have failed at different ages. Then each installed
   bearing gets just one chance, which is worked out from its own age, and the poorest comes first.
+- The line and the slope's range always come from the search for the likeliest line, over all the
+  lives. That the search finds it is only tested.
 - A bearing is marked "replace" exactly when the slope and the low end of its range are above 1, and
   its chance is below both the target and a new bearing's.
 - The headline begins with "Wear" exactly when that slope and low end are above 1, and with "Early
@@ -100,9 +108,11 @@ The proofs are about runs that finish, and don't rule out a crash.
 **Only tested:**
 - Splitting a file into rows, that each bearing and run has the dates that its row gives, what each
   reason means, refusing two bearings in one position, and that good records are accepted.
-- The values of the slope, its range and the chances. The fit is compared with a textbook's example
-  and with lives drawn from known curves. That Johnson's rule gives the right ranks is tested against
-  a count of every possible order of failure.
+- The values of the slope, its range and the chances. The line is compared with lives drawn from known
+  curves, and the slope through the dots with a textbook's example too. That Johnson's rule gives the
+  right ranks is tested against a count of every possible order of failure.
+- That the line accounts for the failures: (age / η)^β, summed over all bearings, equals the number of
+  dots, to one part in a million.
 - The cautions, the rest of the words, and the report, whose tables are compared with a plain count.
 - The plot. Tests read its dots, marks and lines back by the labels on its axes, to a quarter of a
   pixel, and read its words, cautions and bars too. No test shows it in a browser.

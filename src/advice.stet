@@ -1,12 +1,13 @@
 // Decides what the fit says about age, and which bearings to replace.
-import ./likelihood { Estimate, SlopeRange }
+import ./likelihood { SlopeRange }
 import ./lives { Life }
 import ./weibull { Line }
 
 pub type Trend = early_failures | unclear | wear
 
-pub type Method = ranks | likelihood
-pub data Fit { line: Line, slopes: SlopeRange, method: Method }
+// The likeliest line, the range of slopes that the lives allow, and the least-squares slope through
+// the points, which is only there to be checked against that range.
+pub data Fit { line: Line, slopes: SlopeRange, points_slope: F64 }
 
 // A chance, rounded down. The advice goes by the same number that the shop is shown.
 pub type Percent = Int where 0 <= it <= 99
@@ -20,19 +21,9 @@ pub data Goal { season: SeasonDays, target: Target }
 // What to expect of an installed bearing.
 pub data Forecast { life: Life, chance: Percent, should_replace: Bool }
 
-// Takes the line through the ranks, unless the lives rule out its slope. Three early failures that
-// are days apart make a steep line, by which bearings that have run for years would have no chance.
-pub fn choose_fit(through_ranks: Line, estimate: Estimate) -> Fit {
-  // Whichever line is taken, the range that the trend goes by is the one from all the lives.
-  claim identical(result.slopes, estimate.slopes)
-
-  slopes = estimate.slopes
-  if slopes.low <= through_ranks.slope <= slopes.high {
-    Fit { line: through_ranks, slopes, method: :ranks }
-  } else {
-    Fit { line: estimate.line, slopes, method: :likelihood }
-  }
-}
+// Three early failures that are days apart lie on a steep line, which is ruled out if other
+// bearings have run for years.
+pub fn Fit.points_agree(self) -> Bool { @slopes.low <= @points_slope <= @slopes.high }
 
 // Risk rises with age if the slope is above 1, and falls if it's below.
 pub fn Fit.trend(self) -> Trend {

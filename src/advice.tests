@@ -3,7 +3,7 @@ import ./samples { life }
 const goal = Goal { season: 200, target: 80 }
 
 fn fit_with(slope: F64, low: F64, high: F64, scale: F64 = 1000.0) -> Fit {
-  Fit { line: Line { slope, scale }, slopes: SlopeRange { low, high }, method: :ranks }
+  Fit { line: Line { slope, scale }, slopes: SlopeRange { low, high }, points_slope: slope }
 }
 
 fn advise(fit: Fit, age: Size) -> (Percent, Bool) {
@@ -45,12 +45,7 @@ test "a bearing that's as good as new stays, even below the target" {
 
 expect advise(fit_with(900.0, 2.0, 9999.0), 0) == (99, false)
 
-test "the line through the ranks is kept unless its slope is outside the range" {
-  likeliest = Line { slope: 2.0, scale: 500.0 }
-  estimate = Estimate { line: likeliest, slopes: SlopeRange { low: 1.5, high: 3.0 } }
-  (slope, is_kept) = each((1.49, false), (1.5, true), (3.0, true), (3.01, false))
-  through_ranks = Line { slope, scale: 900.0 }
-  fit = choose_fit(through_ranks, estimate)
-  expect fit.line == if is_kept { through_ranks } else { likeliest }
-  expect (fit.method is :ranks) == is_kept
+test "the points agree with the lives unless their slope is outside the range" {
+  (points_slope, agrees) = each((1.49, false), (1.5, true), (3.0, true), (3.01, false))
+  expect Fit { ..fit_with(2.0, 1.5, 3.0), points_slope }.points_agree() == agrees
 }

@@ -29,9 +29,9 @@ pub fn list(study: Study) -> List<Text> {
     found.push("The line rests on only {study.points.size} failures, so the chances are rough.")
   }
 
-  if fit.method is :likelihood {
+  if not fit.points_agree() {
     found.push(
-      "A line through the points doesn't agree with all the lives, so this one is fitted by likelihood."
+      "A line through the points doesn't agree with all the lives."
         + " Look for a bad batch, or a second cause."
     )
   }

@@ -53,7 +53,8 @@ test "a line that the survivors contradict isn't trusted" {
   found = list(study_of(batch + List.filled(30, life(1000, :running))))
   expect found.size == 2
   expect found[0] == "The line rests on only 3 failures, so the chances are rough."
-  expect found[1].starts_with("A line through the points doesn't agree with all the lives")
+  expect found[1]
+    == "A line through the points doesn't agree with all the lives. Look for a bad batch, or a second cause."
 }
 
 test "it's said when replacing can't reach the target" {

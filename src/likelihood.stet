@@ -1,5 +1,5 @@
-// Finds which Weibull slopes the lives allow, since a line through a few failures can be steep by
-// luck. Ranks keep only the order of the survivors' ages, but this uses the ages themselves.
+// Finds the likeliest Weibull line, and which slopes the lives allow. Ranks keep only the order of
+// the survivors' ages, but this uses the ages themselves.
 import ./lives { Life }
 import ./weibull { Line }
 

@@ -9,6 +9,12 @@ test "the handbook's example" {
   expect range.high.is_near(5.26, 0.01)
 }
 
+// The expected figures come from a search of the likelihood that was made apart from the program.
+test "the likeliest line for the handbook's lives" {
+  line = estimate(samples.handbook()).line
+  expect (line.slope.to_fixed(2), line.scale.to_fixed(0)) == ("2.58", "88")
+}
+
 test "the range holds the true slope about 95 times in 100" {
   (slope, count) = (each(1.0, 3.0), each(12, 40))
   var held = 0

@@ -79,19 +79,19 @@ test "the report" with scenarios {
     Removed healthy         1
     Still installed         4
     Last running day        2019-11-26
-    Slope (β)               7.03
+    Slope (β)               9.24
     95% range of the slope  3.75 to 18.07
-    10% fail by (B10)       201 days
-    63.2% fail by (η)       277 days
+    10% fail by (B10)       215 days
+    63.2% fail by (η)       274 days
     Next season             200 days
-    A new bearing's chance  90%
+    A new bearing's chance  94%
 
     Chance of lasting the next season
     Position  Days  Chance
     D          200     <1%  replace
     A          181     <1%  replace
     B          150     <1%  replace
-    C            0     90%
+    C            0     94%
 
     Failures, as plotted
     Position  Days  Adjusted rank  Failed by then
@@ -193,13 +193,88 @@ test "eight bearings that outlived two failures have good chances" with scenario
   })
 }
 
+test "a bad batch gets the likeliest line, and a caution" with scenarios {
+  shop = """
+    position,installed,removed,reason
+    Roll 1,2023-03-01,2023-05-11,seized
+    Roll 1,2023-05-11,,
+    Roll 2,2023-03-01,2023-05-12,seized
+    Roll 2,2023-05-12,,
+    Roll 3,2023-03-01,2023-05-14,seized
+    Roll 3,2023-05-14,,
+    Roll 4,2023-03-01,,
+    Roll 5,2023-03-01,,
+    Roll 6,2023-03-01,,
+    Roll 7,2023-03-01,,
+    Roll 8,2023-03-01,,
+    Roll 9,2023-03-01,,
+
+    """
+
+  expected = """
+    Early failures: risk falls with age
+    Don't replace bearings for their age. Look at mounting, alignment and lubrication.
+    Caution: The line rests on only 3 failures, so the chances are rough.
+    Caution: A line through the points doesn't agree with all the lives. Look for a bad batch, or a second cause.
+
+    Failed                  3
+    Removed healthy         0
+    Still installed         9
+    Last running day        2026-11-30
+    Slope (β)               0.18
+    95% range of the slope  0.03 to 0.52
+    10% fail by (B10)       3.3 days
+    63.2% fail by (η)       over 99999 days
+    Next season             214 days
+    A new bearing's chance  79%
+
+    Chance of lasting the next season
+    Position  Days  Chance
+    Roll 4     856     98%
+    Roll 5     856     98%
+    Roll 6     856     98%
+    Roll 7     856     98%
+    Roll 8     856     98%
+    Roll 9     856     98%
+    Roll 1     846     98%
+    Roll 2     845     98%
+    Roll 3     843     98%
+
+    Failures, as plotted
+    Position  Days  Adjusted rank  Failed by then
+    Roll 1      11           1.00            5.6%
+    Roll 2      12           2.00           13.7%
+    Roll 3      14           3.00           21.8%
+
+    Service lives, in running days
+    Position  Installed   Removed     Outcome          Days
+    Roll 1    2023-03-01  2023-05-11  failed (seized)    11
+    Roll 2    2023-03-01  2023-05-12  failed (seized)    12
+    Roll 3    2023-03-01  2023-05-14  failed (seized)    14
+    Roll 3    2023-05-14              still running     843
+    Roll 2    2023-05-12              still running     845
+    Roll 1    2023-05-11              still running     846
+    Roll 4    2023-03-01              still running     856
+    Roll 5    2023-03-01              still running     856
+    Roll 6    2023-03-01              still running     856
+    Roll 7    2023-03-01              still running     856
+    Roll 8    2023-03-01              still running     856
+    Roll 9    2023-03-01              still running     856
+
+    """
+
+  with_records(shop, four_seasons, () => {
+    expect run_command("b.csv r.csv --today 2027-01-05") == CommandResult { stdout: expected }
+  })
+}
+
 test "the season and the target can be set" with scenarios {
   with_mill(() => {
-    expect run_command("b r --season 50").stdout.contains(
-      "D          200     67%  replace\nA          181     79%  replace\nB          150     91%\n"
-    )
-    expect run_command("b r --season 50 --target 79").stdout.contains("Replace 1 bearing whose")
-    expect run_command("b r --season 50 --target 67").stdout.contains("No installed bearing is due")
+    expect run_command("b r --season 50").stdout
+      .contains("D          200     68%  replace\nA          181     83%\nB          150     95%\n")
+    expect run_command("b r --season 50 --target 84").stdout.contains("Replace 2 bearings whose")
+    expect run_command("b r --season 50 --target 83").stdout.contains("Replace 1 bearing whose")
+    expect run_command("b r --season 50 --target 68").stdout.contains("No installed bearing is due")
     expect run_command("b r --season 0")
       == refusal(2, "--season: has to be from 1 to 366 (see --help)")
     expect run_command("b r --target 100")
@@ -218,7 +293,7 @@ test "the report and the plot both go by the season and the target that were set
       expect shown.contains("Even a new bearing falls short of the 70% target.")
     }
 
-    expect report.contains("Next season             250 days\nA new bearing's chance  61%\n")
+    expect report.contains("Next season             250 days\nA new bearing's chance  65%\n")
     expect plot.contains("another season of 250 running days (the mark is the 70% target)")
   })
 }

@@ -46,6 +46,12 @@ pub fn Study.new(records: [Bearing], mill: Calendar, goal: Goal, today: Day) -> 
     }
   }
 
+  // The line and its range come from all the lives, whatever the points look like.
+  claim if result.fit is some(fit) {
+    identical(fit.line, likelihood.estimate(result.lives).line)
+      and identical(fit.slopes, likelihood.estimate(result.lives).slopes)
+  }
+
   // Given a fit, each installed bearing has just one forecast.
   claim if result.fit is not none {
     is_permutation(
@@ -75,7 +81,11 @@ pub fn Study.new(records: [Bearing], mill: Calendar, goal: Goal, today: Day) -> 
 
   measured = records.map(bearing => lives.measure(bearing, mill))
   points = ranks.rank(measured)
-  fit = weibull.fit(points).map(line => advice.choose_fit(line, likelihood.estimate(measured)))
+  fit = weibull.slope_through(points).map(points_slope => {
+    likeliest = likelihood.estimate(measured)
+    Fit { line: likeliest.line, slopes: likeliest.slopes, points_slope }
+  })
+
   forecasts: List<Forecast> = if fit is some(found) {
     forecast_all(measured, found, goal)
   } else {

@@ -8,9 +8,9 @@ pub data Line { slope: F64, scale: F64 }
 // Where a share of failures lies on the paper's upright axis. The other axis is ln(age).
 pub fn height(share: F64) -> F64 { (-(-share).log1p()).ln() }
 
-// Fits by least squares, or returns none unless there are failures at two different ages. It's the
-// ages that scatter and not the ranks, so age is regressed on height, as is usual on this paper.
-pub fn fit(points: [Point]) -> Line? {
+// The least-squares slope, or none unless there are failures at two different ages. It's the ages
+// that scatter and not the ranks, so age is regressed on height, as is usual on this paper.
+pub fn slope_through(points: [Point]) -> F64? {
   claim (result is not none) == any one in points {
     any other in points { one.life.days < other.life.days }
   }
@@ -19,9 +19,7 @@ pub fn fit(points: [Point]) -> Line? {
   places = points.map(point => (F64(point.life.days).ln(), height(point.share)))
   mean_x = places.sum(((x, _)) => x) / F64(places.size)
   mean_y = places.sum(((_, y)) => y) / F64(places.size)
-  slope = places.sum(((_, y)) => (y - mean_y).powi(2))
-    / places.sum(((x, y)) => (x - mean_x) * (y - mean_y))
-  Line { slope, scale: (mean_x - mean_y / slope).exp() }
+  places.sum(((_, y)) => (y - mean_y).powi(2)) / places.sum(((x, y)) => (x - mean_x) * (y - mean_y))
 }
 
 pub fn Line.height_at(self, days: F64) -> F64 { @slope * (days / @scale).ln() }

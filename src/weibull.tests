@@ -3,29 +3,28 @@ import ./samples { life }
 
 type Age = Int where 0 <= it <= 5000
 
-fn line_through(lives: [Life]) -> Line { fit(ranks.rank(lives)) else panic("expected a line") }
-
-test "the handbook's example" {
-  line = line_through(samples.handbook())
-  expect (line.slope.to_fixed(2), line.scale.to_fixed(0)) == ("2.02", "95")
+fn slope_of(lives: [Life]) -> F64 {
+  slope_through(ranks.rank(lives)) else panic("expected a slope")
 }
 
-test "the line goes through both of two failures" {
-  line = line_through([life(100, :failed), life(300, :failed)])
+test "the handbook's example" { expect slope_of(samples.handbook()).to_fixed(2) == "2.02" }
+
+test "the slope leads from one of two failures to the other" {
+  slope = slope_of([life(100, :failed), life(300, :failed)])
+  line = Line { slope, scale: 100.0 / (height(0.7 / 2.4) / slope).exp() }
   expect line.age_at(0.7 / 2.4).is_near(100.0, 1e-9)
   expect line.age_at(1.7 / 2.4).is_near(300.0, 1e-9)
 }
 
-test "there's no line without failures at two ages" {
+test "there's no slope without failures at two ages" {
   failures = List.filled(each(0, 1, 3), life(40, :failed))
-  expect fit(ranks.rank(failures + [life(9, :running), life(90, :removed_healthy)])) is none
+  expect slope_through(ranks.rank(failures + [life(9, :running), life(90, :removed_healthy)]))
+    is none
 }
 
-test "the fit finds the curve that the lives were drawn from" {
+test "the points have the slope of the curve that the lives were drawn from" {
   slope = each(0.8, 1.0, 3.0)
-  line = line_through(samples.drawn_lives(slope, 4000, 1))
-  expect line.slope.is_near(slope, 0.1 * slope)
-  expect line.scale.is_near(500.0, 50.0)
+  expect slope_of(samples.drawn_lives(slope, 4000, 1)).is_near(slope, 0.1 * slope)
 }
 
 test "a chance is the share of today's survivors that's left later" (age: Age, more: Age) {

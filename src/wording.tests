@@ -38,7 +38,7 @@ test "early failures are blamed on the work, and not on age" {
     )
 }
 
-// The handbook's slope is 2.02, but its range starts at 0.99.
+// The handbook's likeliest slope is 2.58, but its range starts at 0.99.
 test "a steep line that could be luck isn't called wear" {
   expect verdict(samples.handbook())
     == (
