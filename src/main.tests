@@ -359,6 +359,74 @@ test "a mill that ran for all of a leap year has to split the run" with scenario
   })
 }
 
+test "a run that's typed into the wrong year is noticed" with scenarios {
+  mill = """
+    from,to
+    2023-05-01,2023-11-30
+    2024-05-01,2024-11-30
+    2025-05-01,2025-11-30
+    2026-05-01,2026-06-30
+    2025-07-05,2025-10-15
+    2026-10-20,2026-11-30
+    2026-11-01,2026-11-02
+
+    """
+
+  expected = """
+    Wear: risk rises with age
+    Replace 1 bearing whose chance of lasting the next season is below 80%.
+    Caution: Two runs overlap from 2025-07-05. Check their dates.
+    Caution: The line rests on only 5 failures, so the chances are rough.
+
+    Failed                  5
+    Removed healthy         0
+    Still installed         6
+    Last running day        2026-11-30
+    Slope (β)               5.61
+    95% range of the slope  2.15 to 11.58
+    10% fail by (B10)       460 days
+    63.2% fail by (η)       687 days
+    Next season             103 days
+    A new bearing's chance  99%
+
+    Chance of lasting the next season
+    Position  Days  Chance
+    Roll 6     745     18%  replace
+    Roll 1     316     95%
+    Roll 2     186     99%
+    Roll 3      96     99%
+    Roll 4      42     99%
+    Roll 5      42     99%
+
+    Failures, as plotted
+    Position  Days  Adjusted rank  Failed by then
+    Roll 1     430           1.71           12.4%
+    Roll 2     560           3.43           27.4%
+    Roll 3     650           5.14           42.5%
+    Roll 4     703           6.86           57.5%
+    Roll 5     703           8.57           72.6%
+
+    Service lives, in running days
+    Position  Installed   Removed     Outcome        Days
+    Roll 4    2026-07-17              still running    42
+    Roll 5    2026-10-05              still running    42
+    Roll 3    2026-05-08              still running    96
+    Roll 2    2025-09-09              still running   186
+    Roll 1    2025-05-02              still running   316
+    Roll 1    2023-03-01  2025-05-02  failed (wear)   430
+    Roll 2    2023-03-01  2025-09-09  failed (wear)   560
+    Roll 3    2023-03-01  2026-05-08  failed (wear)   650
+    Roll 4    2023-03-01  2026-07-17  failed (wear)   703
+    Roll 5    2023-03-01  2026-10-05  failed (wear)   703
+    Roll 6    2023-03-01              still running   745
+
+    """
+
+  with_records(worn_rolls, mill, () => {
+    expect run_command("b.csv r.csv --today 2027-01-05") == CommandResult { stdout: expected }
+  })
+}
+
 test "a record that's later than --today is refused" with scenarios {
   with_records(worn_rolls, four_seasons, () => {
     expect run_command("b.csv r.csv --today 2026-11-30").exit_code == 0
