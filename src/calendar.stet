@@ -17,6 +17,11 @@ pub spec fn days_in_runs(runs: [Run], first: Int, end: Int) -> Int {
   days_in_runs(runs, first, end - 1) + if ran { 1 } else { 0 }
 }
 
+// Whether two of the runs share both this day and the next. Sharing one day isn't an overlap.
+pub spec fn overlap_on(runs: [Run], day: Int) -> Bool {
+  runs.count(run => run.first <= day and day + 1 <= run.last) >= 2
+}
+
 // `totals[n]` is the number of running days among the n days that begin with `first`.
 pub type Calendar {
   pub readonly runs: List<Run>,

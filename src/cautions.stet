@@ -1,5 +1,5 @@
 // Reasons to doubt a study, although its records could be read.
-import ./calendar { Day }
+import ./calendar { Day, overlap_on }
 import ./sheet
 import ./study { Study }
 import ./wording { counted, date }
@@ -10,6 +10,13 @@ const longest_usual_stop = 240
 const enough_failures = 10
 
 pub fn list(study: Study) -> List<Text> {
+  // Runs that overlap never pass without a caution, and it comes first.
+  claim every day: Day {
+    if overlap_on(study.mill.runs, day) {
+      result.size > 0 and result[0].starts_with("Two runs overlap from ")
+    }
+  }
+
   var found = long_stops(study).map(((first, last)) => {
     "No running days are listed from {date(first)} to {date(last)}."
       + " If the mill ran then, the lives are too short."

@@ -525,6 +525,49 @@ test "no bearing sits through a long stop without a caution" (ran: Runs, stays: 
   })
 }
 
+// Short runs in one fortnight often share a day or more.
+type Start = Int where 10 <= it <= 20
+type Extra = Int where 0 <= it <= 4
+type CloseRuns = List<(Start, Extra)> where 1 <= it.size <= 5
+
+// The first day that two runs share, if they share at least two, in days ago.
+fn earliest_overlap(ran: CloseRuns) -> Int? {
+  var starts = List<Int>()
+  for at, (from, extra) in ran {
+    for (other_from, other_extra) in ran[..at] {
+      var common = List<Int>()
+      for ago in from - extra..=from {
+        if other_from - other_extra <= ago <= other_from { common.push(ago) }
+      }
+
+      if common.size >= 2 { starts += common }
+    }
+  }
+
+  starts.max()
+}
+
+// The sample's bearings went in long before these runs, so there's always another caution.
+test "just the runs that overlap get a caution, before all the others" (ran: CloseRuns)
+    with scenarios {
+  with_mill(() => {
+    rows = ran.map(((from, extra)) => "{date_of(from)},{date_of(from - extra)}\n")
+    write_file("r", "from,to\n{rows.join("")}")
+    report = run_command("b r -o p.svg").stdout
+    for shown in [report, read_file("p.svg") else ""] {
+      expect shown.contains("Caution: No running days are listed")
+      if earliest_overlap(ran) is some(ago) {
+        expect (shown.cut_text("Caution: ").1 else "").starts_with(
+          "Two runs overlap from {date_of(ago)}. Check their dates."
+        )
+        expect shown.count("overlap") == 1
+      } else {
+        expect not shown.contains("overlap")
+      }
+    }
+  })
+}
+
 test "a row that's typed twice is noticed, even if its bearing lasted one day" with scenarios {
   with_mill(() => {
     row = "A,2019-05-20,2019-05-20,seized"
