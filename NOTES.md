@@ -1,7 +1,7 @@
 # Notes
 
 ## Open questions for the owner
-- **Should runs that overlap be refused?** They're accepted with no caution.
+None.
 
 ## Rules that must always hold
 1. A day when the mill stood idle never counts toward a bearing's life, and a day when it ran counts
@@ -15,7 +15,8 @@
    it has already run.
 6. A record that can't be understood is refused, with its line. It's never guessed at or skipped.
 7. With `--today`, the same records and options give the same report and plot on any later day.
-8. No accepted run is longer than 365 days, counting both dates.
+8. No accepted run is longer than 365 days, counting both dates, and runs that overlap never pass
+   without a caution.
 9. The line accounts for our failures: (age / η)^β, summed over all bearings, equals the number of
    dots.
 
@@ -32,7 +33,6 @@
 - A date after today (in UTC) is refused, so a planned season can't age a bearing.
 - Two bearings in one position at the same time are refused. Two stays may share the day of a swap.
   So if a bearing went in and came out on one day, a repeat of its row counts, with a caution.
-- Runs may overlap.
 - The headings are the first row that isn't blank. Only a column that's used has to be headed once.
 - A quoted cell may have several lines. It's refused if two lines would be whole rows without its
   quotes, or if it has a row's worth of cells with a date among them. That's taken for rows caught

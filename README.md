@@ -43,6 +43,9 @@ mistyped year, so split it if the mill really never stopped.
     2025-04-14,2025-11-20
     2026-04-09,2026-11-26
 
+Two runs overlap if they share two days or more, even if one repeats the other. They're accepted, and
+each day counts once, but the first caution gives the earliest date on which an overlap begins.
+
 These reasons are known. Any other is refused until `--failure` or `--healthy` names it.
 - **Failed:** failed, failure, broken, seized, spalling, fatigue, wear, overheating, falhou, falha,
   quebra, travamento, lascamento, fadiga, desgaste, superaquecimento.
@@ -84,6 +87,9 @@ the dots is outside the range, a caution says to look for a bad batch or a secon
 - If a file is accepted, each of its rows has become one bearing or one run, with no date after
   today. A bearing is only taken to be installed if its row has no removal date and no reason.
 - No accepted run is longer than 365 days.
+- If two runs overlap, the first caution says so, and the day that's found for it is the earliest on
+  which an overlap begins. Its date as printed, and that it's shown in the report and plot, are only
+  tested.
 - A life is the number of days in the bearing's stay that are in a listed run. Idle days add nothing,
   and a day that's listed twice counts once.
 - The points are the bearings that ran and failed. None is missing, and no bearing that's still
@@ -113,7 +119,7 @@ The proofs are about runs that finish, and don't rule out a crash.
   right ranks is tested against a count of every possible order of failure.
 - That the line accounts for the failures: (age / η)^β, summed over all bearings, equals the number of
   dots, to one part in a million.
-- The cautions, the rest of the words, and the report, whose tables are compared with a plain count.
+- The other cautions, the rest of the words, and the report, whose tables are compared with a plain count.
 - The plot. Tests read its dots, marks and lines back by the labels on its axes, to a quarter of a
   pixel, and read its words, cautions and bars too. No test shows it in a browser.
 - The options, the length of the next season, and saving the plot.

@@ -80,6 +80,27 @@ fn Calendar.total_before(self, day: Int) -> Size {
   @totals[@totals.size - 1]
 }
 
+// The earliest day on which an overlap begins, if any two runs overlap.
+pub fn Calendar.first_overlap(self) -> Day? {
+  claim if result is some(found) { overlap_on(@runs, found) }
+  claim every day: Day {
+    if overlap_on(@runs, day) { result is some(found) and found <= day }
+  }
+
+  ordered = @runs.sorted_by(run => run.first)
+  var reached = @first
+  for at, run in ordered {
+    invariant every earlier in ordered[..at] { earlier.last <= reached }
+    invariant reached == @first or any earlier in ordered[..at] { earlier.last == reached }
+    invariant every day: Day { not overlap_on(ordered[..at], day) }
+
+    if run.first < min(run.last, reached) { return run.first }
+    reached = max(reached, run.last)
+  }
+
+  none
+}
+
 // However long the mill stands idle, nothing gets older.
 pub proof fn idle_days_add_nothing(runs: [Run], first: Int, stop: Int, restart: Int) {
   require stop <= restart, every run in runs { run.last < stop or restart <= run.first }

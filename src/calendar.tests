@@ -24,3 +24,18 @@ test "matches a count made day by day" (ends: List<(NearDay, NearDay)>, a: NearD
 
   expect Calendar(runs).running_days(a, b) == expected
 }
+
+fn first_overlap_of(ends: [(Day, Day)]) -> Day? {
+  Calendar(ends.map(((first, last)) => Run { first, last })).first_overlap()
+}
+
+test "runs overlap if they share two days, but not if they share one" {
+  expect first_overlap_of([(0, 9), (8, 20)]) == 8
+  expect first_overlap_of([(0, 9), (0, 9)]) == 0
+  expect first_overlap_of([(0, 9), (9, 20)]) is none
+  expect first_overlap_of([(0, 9), (4, 4), (4, 4), (5, 5)]) is none
+}
+
+test "the earliest overlap is found, whatever lies between its runs" {
+  expect first_overlap_of([(50, 60), (55, 70), (20, 21), (3, 3), (0, 30)]) == 20
+}

@@ -17,10 +17,17 @@ pub fn list(study: Study) -> List<Text> {
     }
   }
 
-  var found = long_stops(study).map(((first, last)) => {
-    "No running days are listed from {date(first)} to {date(last)}."
-      + " If the mill ran then, the lives are too short."
-  })
+  var found = List<Text>()
+  if study.mill.first_overlap() is some(day) {
+    found.push("Two runs overlap from {date(day)}. Check their dates.")
+  }
+
+  for (first, last) in long_stops(study) {
+    found.push(
+      "No running days are listed from {date(first)} to {date(last)}."
+        + " If the mill ran then, the lives are too short."
+    )
+  }
 
   for line in repeated_lines(study) {
     found.push("Line {line} repeats an earlier row, and is counted as another bearing.")
