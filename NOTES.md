@@ -1,7 +1,10 @@
 # Notes
 
 ## Open questions for the owner
-None.
+- **Should a run that's long before every bearing get a caution?** A run with the wrong year in both
+  dates is only noticed if it overlaps another, or leaves a stop of over 240 days. In the example,
+  moving 12/05/2026 to 15/10/2026 into 2016 does neither, and gives "No installed bearing is due". But
+  a mill's runs may really go back further than the shop's records.
 
 ## Rules that must always hold
 1. A day when the mill stood idle never counts toward a bearing's life, and a day when it ran counts

@@ -77,6 +77,7 @@ the dots is outside the range, a caution says to look for a bad batch or a secon
 - There's a caution for more than 240 days in a row with no run. While a bearing is installed, that
   includes the days from the last listed run to today. Runs that are less out of date get no caution,
   even if a bearing has failed since, because failures are often found in the off-season.
+- A run with the wrong year in both dates is only noticed if it overlaps another, or leaves such a gap.
 - Rows that are caught between two stray quotes are refused, but one that also lacks cells passes for
   a note.
 - The report always goes to standard output, so with `-o /dev/stdout` it follows the SVG.
@@ -108,6 +109,8 @@ the dots is outside the range, a caution says to look for a bad batch or a secon
   failures" exactly when the slope and the high end are below 1. The advice begins with "Replace"
   exactly when a bearing is marked, and so never without wear. It never says "No installed bearing is
   due" while a bearing's chance is below the target.
+- A date that's read from `--today` is taken as today on that day and every later one, and is refused
+  before then. The clock is only read at the start.
 
 The proofs are about runs that finish, and don't rule out a crash.
 
@@ -119,9 +122,11 @@ The proofs are about runs that finish, and don't rule out a crash.
   right ranks is tested against a count of every possible order of failure.
 - That the line accounts for the failures: (age / η)^β, summed over all bearings, equals the number of
   dots, to one part in a million.
-- The other cautions, the rest of the words, and the report, whose tables are compared with a plain count.
+- The other cautions, the rest of the words, and the report, whose tables are compared with a plain
+  count.
 - The plot. Tests read its dots, marks and lines back by the labels on its axes, to a quarter of a
   pixel, and read its words, cautions and bars too. No test shows it in a browser.
-- The options, the length of the next season, and saving the plot.
+- The options, the length of the next season, and saving the plot. That includes that `--today` gives
+  the same report and plot on a later day.
 
 **Checked at run time:** that each chance is a number from 0 to 100%.
