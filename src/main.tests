@@ -460,6 +460,7 @@ type Wait = Int where 0 <= it <= 1200
 
 test "--today makes that day's report and plot again" (until_made: Wait, until_remade: Wait)
     with scenarios {
+  set_time_limit(120s)
   with_mill(() => {
     move_clock(24h * until_made)
     day = time.date(Clock.now())
