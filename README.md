@@ -110,7 +110,7 @@ the dots is outside the range, a caution says to look for a bad batch or a secon
   exactly when a bearing is marked, and so never without wear. It never says "No installed bearing is
   due" while a bearing's chance is below the target.
 - A date that's read from `--today` is taken as today on that day and every later one, and is refused
-  before then. The clock is only read at the start.
+  before then. The clock is only read at the start. That each rule is handed that date is only tested.
 
 The proofs are about runs that finish, and don't rule out a crash.
 
