@@ -1,10 +1,7 @@
 # Notes
 
 ## Open questions for the owner
-- **Should a run that's long before every bearing get a caution?** A run with the wrong year in both
-  dates is only noticed if it overlaps another, or leaves a stop of over 240 days. In the example,
-  moving 12/05/2026 to 15/10/2026 into 2016 does neither, and gives "No installed bearing is due". But
-  a mill's runs may really go back further than the shop's records.
+None.
 
 ## Rules that must always hold
 1. A day when the mill stood idle never counts toward a bearing's life, and a day when it ran counts
@@ -12,16 +9,19 @@
 2. A bearing that's still running, or was removed healthy, is never plotted as a failure. Every
    bearing that ran and failed is.
 3. Bearings that haven't failed still count in the ranks of those that did.
-4. We're never told to replace a bearing for its age unless the fit shows risk rising with age, and
-   a new bearing would have a better chance.
+4. We're never told to replace a bearing for its age unless the fit, or some cause's, shows risk
+   rising with age, and a new bearing would have a better chance against all causes.
 5. If there's a fit, every installed bearing is shown with just one chance, which allows for the days
    it has already run.
 6. A record that can't be understood is refused, with its line. It's never guessed at or skipped.
 7. With `--today`, the same records and options give the same report and plot on any later day.
 8. No accepted run is longer than 365 days, counting both dates, and runs that overlap never pass
    without a caution.
-9. The line accounts for our failures: (age / η)^β, summed over all bearings, equals the number of
-   dots.
+9. Each line accounts for its failures: (age / η)^β, summed over all bearings, equals the number of
+   its dots.
+10. By cause, every failure that ran is one dot, under exactly one cause, and every cause counts: no
+    bearing's chance is above its chance against any one cause.
+11. With just one cause, the ranks, chances and marks are the same as without `--by-cause`.
 
 ## Other rules
 - The days of installation and removal both count if the mill ran, so the day of a swap counts for
@@ -29,8 +29,8 @@
 - An installed bearing's age runs to the last running day that's listed.
 - A bearing with no running days is left out of the ranks and the fit. If it failed, a caution says so.
 - At equal ages, failures are ranked before bearings that hadn't failed.
-- A line needs failures at two different ages. Without one, the lives and points are still shown, but
-  no chances are, and the command succeeds.
+- A fit needs failures at two different ages, whatever their causes. Without one, the lives and points
+  are still shown, but no chances are, and the command succeeds.
 - Chances are rounded down to whole percents, and are never above 99%. The advice goes by that number.
 - A fitted age above 99,999 days is shown as "over 99999 days". A slope from 100 up has no decimals.
 - A date after today (in UTC) is refused, so a planned season can't age a bearing.
@@ -42,5 +42,9 @@
   between two stray quotes, such as ditto marks.
 - `--failure` and `--healthy` overrule the known reasons. Giving one reason to both is refused.
 - The plot is never saved over either of the input files.
-- There are cautions for fewer than 10 plotted failures and, under wear, for a target that even
-  a new bearing misses.
+- There are cautions for each line with fewer than 10 plotted failures and, last, if any line shows
+  wear, for a target that even a new bearing misses.
+- A cause is spelled as in its first NAME, or else its first dot in the file. Causes come in order of
+  most dots, and then of their first dot in the file. One with no dot isn't shown.
+- In `--cause`, spaces around REASON and NAME are dropped, and two names that differ only in case or
+  accents are the same name. A wrong `--cause` is refused even if there's no fit.

@@ -78,6 +78,7 @@ the dots is outside the range, a caution says to look for a bad batch or a secon
   includes the days from the last listed run to today. Runs that are less out of date get no caution,
   even if a bearing has failed since, because failures are often found in the off-season.
 - A run with the wrong year in both dates is only noticed if it overlaps another, or leaves such a gap.
+  A run that's long before every bearing gets no caution.
 - Rows that are caught between two stray quotes are refused, but one that also lacks cells passes for
   a note.
 - The report always goes to standard output, so with `-o /dev/stdout` it follows the SVG.
