@@ -1,4 +1,4 @@
-// Decides what the fit says about age, and which bearings to replace.
+// Decides what the fits say about age, and which bearings to replace.
 import ./likelihood { SlopeRange }
 import ./lives { Life }
 import ./weibull { Line }
@@ -25,32 +25,41 @@ pub data Forecast { life: Life, chance: Percent, should_replace: Bool }
 // bearings have run for years.
 pub fn Fit.points_agree(self) -> Bool { @slopes.low <= @points_slope <= @slopes.high }
 
+pub spec fn shows_wear(fit: Fit) -> Bool { fit.line.slope > 1.0 and fit.slopes.low > 1.0 }
+
+pub spec fn shows_early_failures(fit: Fit) -> Bool {
+  fit.line.slope < 1.0 and fit.slopes.high < 1.0
+}
+
 // Risk rises with age if the slope is above 1, and falls if it's below.
 pub fn Fit.trend(self) -> Trend {
-  claim (result is :wear) == (@line.slope > 1.0 and @slopes.low > 1.0)
-  claim (result is :early_failures) == (@line.slope < 1.0 and @slopes.high < 1.0)
+  claim (result is :wear) == shows_wear(self)
+  claim (result is :early_failures) == shows_early_failures(self)
 
   if @line.slope > 1.0 and @slopes.low > 1.0 { return :wear }
   if @line.slope < 1.0 and @slopes.high < 1.0 { return :early_failures }
   :unclear
 }
 
-// The chance that a bearing of this age lasts the season. It's never 100, since nothing is certain.
-pub fn Fit.chance(self, age: Size, goal: Goal) -> Percent {
-  percent = (@line.chance(age, goal.season) * 100.0).floor().to_int(0, 100)
-    else panic("a chance is from 0 to 1")
+// The chance that a bearing of this age lasts the season, which it only does if it escapes every
+// cause of failure. It's never 100, since nothing is certain.
+pub fn chance(fits: [Fit], age: Size, goal: Goal) -> Percent {
+  var product = 1.0
+  for fit in fits { product *= fit.line.chance(age, goal.season) }
+  percent = (product * 100.0).floor().to_int(0, 100) else panic("a chance is from 0 to 1")
   min(percent, 99)
 }
 
-pub fn Fit.forecast(self, life: Life, goal: Goal) -> Forecast {
-  claim result.life == life and result.chance == @chance(life.days, goal)
+pub fn forecast(fits: [Fit], life: Life, goal: Goal) -> Forecast {
+  claim result.life == life and result.chance == chance(fits, life.days, goal)
   claim result.should_replace
-    == (@trend() is :wear and result.chance < goal.target and result.chance < @chance(0, goal))
+    == (fits.any(fit => shows_wear(fit))
+      and result.chance < min(goal.target, chance(fits, 0, goal)))
 
   // A bearing isn't thrown away if age does no harm, or if it's still new.
-  claim if result.should_replace { @line.slope > 1.0 and @slopes.low > 1.0 and life.days > 0 }
+  claim if result.should_replace { fits.any(fit => shows_wear(fit)) and life.days > 0 }
 
-  chance = @chance(life.days, goal)
-  new_is_better = @trend() is :wear and @chance(0, goal) > chance
-  Forecast { life, chance, should_replace: new_is_better and chance < goal.target }
+  percent = chance(fits, life.days, goal)
+  new_is_better = fits.any(fit => fit.trend() is :wear) and chance(fits, 0, goal) > percent
+  Forecast { life, chance: percent, should_replace: new_is_better and percent < goal.target }
 }

@@ -6,9 +6,11 @@ fn fit_with(slope: F64, low: F64, high: F64, scale: F64 = 1000.0) -> Fit {
   Fit { line: Line { slope, scale }, slopes: SlopeRange { low, high }, points_slope: slope }
 }
 
-fn advise(fit: Fit, age: Size) -> (Percent, Bool) {
-  forecast = fit.forecast(life(age, :running), goal)
-  (forecast.chance, forecast.should_replace)
+fn advise(fit: Fit, age: Size) -> (Percent, Bool) { advise_against([fit], age) }
+
+fn advise_against(fits: [Fit], age: Size) -> (Percent, Bool) {
+  found = forecast(fits, life(age, :running), goal)
+  (found.chance, found.should_replace)
 }
 
 test "the line and the whole range have to agree on a trend" {
@@ -48,4 +50,22 @@ expect advise(fit_with(900.0, 2.0, 9999.0), 0) == (99, false)
 test "the points agree with the lives unless their slope is outside the range" {
   (points_slope, agrees) = each((1.49, false), (1.5, true), (3.0, true), (3.01, false))
   expect Fit { ..fit_with(2.0, 1.5, 3.0), points_slope }.points_agree() == agrees
+}
+
+test "the chances against each cause are multiplied, and only then rounded" {
+  fit = fit_with(1.0, 0.8, 1.2, 2000.0)
+  expect chance([fit], 0, goal) == 90            // exp(-0.1)
+  expect chance([fit, fit, fit], 0, goal) == 74  // exp(-0.3), where 90% three times over is 72%
+
+  remote = fit_with(900.0, 2.0, 9999.0)
+  expect chance([remote, remote], 0, goal) == 99
+}
+
+test "a worn bearing stays while a new one's risk of failing early is greater" {
+  (worn, early) = (fit_with(2.0, 1.5, 2.5), fit_with(0.3, 0.2, 0.5, 2000.0))
+  fits = each([worn, early], [early, worn])
+  expect advise_against(fits, 0) == (58, false)    // exp(-0.04 - 0.5012)
+  expect advise(worn, 600) == (75, true)           // exp(-0.28)
+  expect advise_against(fits, 600) == (70, false)  // exp(-0.28 - 0.0628)
+  expect advise_against(fits, 1300) == (54, true)  // exp(-0.56 - 0.0385)
 }

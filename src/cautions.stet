@@ -38,7 +38,7 @@ pub fn list(study: Study) -> List<Text> {
     found.push("{counted(unranked, "bearing")} failed with no running days, and can't be plotted.")
   }
 
-  fit = study.fit else return found
+  fit = study.single_fit() else return found
   if study.points.size < enough_failures {
     found.push("The line rests on only {study.points.size} failures, so the chances are rough.")
   }
@@ -50,7 +50,7 @@ pub fn list(study: Study) -> List<Text> {
     )
   }
 
-  if fit.trend() is :wear and fit.chance(0, study.goal) < study.goal.target {
+  if study.shows(:wear) and study.chance(0) < study.goal.target {
     found.push("Even a new bearing falls short of the {study.goal.target}% target.")
   }
 

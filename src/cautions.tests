@@ -71,9 +71,9 @@ test "a line is rough until it has 10 failures" {
 
 test "the target only matters under wear, and a new bearing may just meet it" {
   study = samples.study_like(each(:wear, :early_failures))
-  fit = study.fit else panic("there's a fit")
+  fit = study.single_fit() else panic("there's a fit")
   excess = each(0, 1)
-  goal = Goal { ..study.goal, target: fit.chance(0, study.goal) + excess }
+  goal = Goal { ..study.goal, target: study.chance(0) + excess }
   found = list(Study(study.lives.map(each => each.bearing), study.mill, goal, study.today))
   expect found.any(caution => caution.starts_with("Even a new bearing"))
     == (excess == 1 and fit.trend() is :wear)

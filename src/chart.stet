@@ -20,7 +20,7 @@ pub fn draw(study: Study) -> List<Html> {
   ages = study.lives.map(life => life.days).filter(days => days > 0)
   frame = Paper(ages, study.points.map(point => point.share))
   var parts = grid(frame)
-  if study.fit is some(fit) { parts += fitted_lines(frame, fit.line, study.points) }
+  if study.single_fit() is some(fit) { parts += fitted_lines(frame, fit.line, study.points) }
   causes = common_causes(study.points)
   for point in study.points { parts.push(failure_dot(frame, point, causes)) }
   parts
@@ -130,7 +130,7 @@ pub fn key(study: Study, width: F64) -> List<Html> {
     entries.push((svg.dot(color(none), 12.0, -4.0), "Failed otherwise ({others})"))
   }
 
-  if study.fit is not none {
+  if not study.causes.is_empty() {
     for (class, label) in [
       ("fit", "Fitted line"),
       ("beyond", "The fit, beyond the failures"),

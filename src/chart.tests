@@ -40,7 +40,7 @@ fn check_chart(study: Study) {
   chart.check_dots(study.points)
   chart.check_strip(study.lives, :running, "Installed")
   chart.check_strip(study.lives, :removed_healthy, "Removed healthy")
-  if study.fit is some(fit) {
+  if study.single_fit() is some(fit) {
     ages = study.points.map(point => F64(point.life.days))
     chart.check_lines(fit.line, ages[0], ages[ages.size - 1])
   } else {

@@ -34,7 +34,7 @@ pub fn draw(study: Study, width: F64) -> (List<Html>, F64) {
 }
 
 // The target only decides anything under wear.
-fn shows_target(study: Study) -> Bool { study.fit?.trend() == :wear }
+fn shows_target(study: Study) -> Bool { study.shows(:wear) }
 
 fn heading(study: Study) -> Text {
   season = counted(study.goal.season, "running day")

@@ -139,7 +139,7 @@ fn check_key(picture: Picture, study: Study) {
     ("steady", "Slope 1: constant risk"),
   ]
 
-  expect lines == if study.fit is none { [] } else { expected }
+  expect lines == if study.single_fit() is none { [] } else { expected }
 }
 
 // A shape is lost if it's off the page or under the background, and a line if it has no color.

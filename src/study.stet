@@ -1,27 +1,26 @@
 // Takes the records through every step, to all that the report and the plot show.
-import ./advice { Fit, Forecast, Goal, SeasonDays }
+import ./advice { Fit, Forecast, Goal, Percent, SeasonDays, Trend, shows_wear }
 import ./bearings { Bearing }
 import ./calendar { Calendar, Day }
+import ./causes { Cause }
 import ./likelihood
 import ./lives { Life }
 import ./ranks { Point }
 import ./weibull
 
-// With too few failures, there's no fit and there are no forecasts. Otherwise each installed
-// bearing has one, and the poorest chance comes first.
+// With too few failures, there's no fit, so there are no causes and no forecasts. Otherwise each
+// installed bearing has a forecast, and the poorest chance comes first.
 pub type Study {
   pub readonly goal: Goal,
   pub readonly mill: Calendar,
   pub readonly today: Day,
   pub readonly lives: List<Life>,
   pub readonly points: List<Point>,
-  pub readonly fit: Fit?,
+  pub readonly causes: List<Cause>,
   pub readonly forecasts: List<Forecast>,
 }
   claim every forecast in @forecasts {
-    if forecast.should_replace {
-      @fit is some(fit) and fit.line.slope > 1.0 and fit.slopes.low > 1.0
-    }
+    if forecast.should_replace { @causes.any(cause => shows_wear(cause.fit)) }
   }
 
 pub fn Study.new(records: [Bearing], mill: Calendar, goal: Goal, today: Day) -> Study {
@@ -40,20 +39,20 @@ pub fn Study.new(records: [Bearing], mill: Calendar, goal: Goal, today: Day) -> 
   claim identical(result.points, ranks.rank(result.lives))
 
   // There's a fit whenever two bearings that ran have failed at different ages.
-  claim (result.fit is not none) == any younger in result.lives {
+  claim (result.causes.size > 0) == any younger in result.lives {
     any older in result.lives {
       younger.outcome is :failed and older.outcome is :failed and 0 < younger.days < older.days
     }
   }
 
   // The line and its range come from all the lives, whatever the points look like.
-  claim if result.fit is some(fit) {
-    identical(fit.line, likelihood.estimate(result.lives).line)
-      and identical(fit.slopes, likelihood.estimate(result.lives).slopes)
+  claim every cause in result.causes {
+    identical(cause.fit.line, likelihood.estimate(result.lives).line)
+      and identical(cause.fit.slopes, likelihood.estimate(result.lives).slopes)
   }
 
   // Given a fit, each installed bearing has just one forecast.
-  claim if result.fit is not none {
+  claim if result.causes.size > 0 {
     is_permutation(
       result.forecasts.map(forecast => forecast.life),
       result.lives.filter(life => life.outcome is :running),
@@ -65,7 +64,7 @@ pub fn Study.new(records: [Bearing], mill: Calendar, goal: Goal, today: Day) -> 
   }
 
   claim every life in result.lives {
-    if life.outcome is :running and result.fit is not none {
+    if life.outcome is :running and result.causes.size > 0 {
       any forecast in result.forecasts { forecast.life == life }
     }
   }
@@ -73,29 +72,35 @@ pub fn Study.new(records: [Bearing], mill: Calendar, goal: Goal, today: Day) -> 
   claim every forecast in result.forecasts {
     result.lives.has(forecast.life)
       and forecast.life.outcome is :running
-      and result.fit is some(fit)
-      and forecast.chance == fit.chance(forecast.life.days, goal)
+      and result.causes.size > 0
+      and forecast.chance == result.chance(forecast.life.days)
       and forecast.should_replace
-        == (fit.trend() is :wear and forecast.chance < min(goal.target, fit.chance(0, goal)))
+        == (result.shows(:wear) and forecast.chance < min(goal.target, result.chance(0)))
   }
 
   measured = records.map(bearing => lives.measure(bearing, mill))
   points = ranks.rank(measured)
-  fit = weibull.slope_through(points).map(points_slope => {
-    likeliest = likelihood.estimate(measured)
-    Fit { line: likeliest.line, slopes: likeliest.slopes, points_slope }
-  })
-
-  forecasts: List<Forecast> = if fit is some(found) {
-    forecast_all(measured, found, goal)
-  } else {
-    []
+  if weibull.slope_through(points) is none {
+    return Study { goal, mill, today, lives: measured, points, causes: [], forecasts: [] }
   }
 
-  Study { goal, mill, today, lives: measured, points, fit, forecasts }
+  fitted: List<Cause> = [causes.together(measured, points)]
+  forecasts = forecast_all(measured, fitted.map(cause => cause.fit), goal)
+  Study { goal, mill, today, lives: measured, points, causes: fitted, forecasts }
 }
 
-fn forecast_all(measured: [Life], fit: Fit, goal: Goal) -> List<Forecast> {
+// The one fit to all the failures.
+pub fn Study.single_fit(self) -> Fit? { @causes.first()?.fit }
+
+// Whether some cause has this trend.
+pub fn Study.shows(self, trend: Trend) -> Bool { @causes.any(cause => cause.fit.trend() == trend) }
+
+// The chance, against all causes, that a bearing of this age lasts the season.
+pub fn Study.chance(self, age: Size) -> Percent {
+  advice.chance(@causes.map(cause => cause.fit), age, @goal)
+}
+
+fn forecast_all(measured: [Life], fits: [Fit], goal: Goal) -> List<Forecast> {
   claim is_permutation(
     result.map(forecast => forecast.life),
     measured.filter(life => life.outcome is :running),
@@ -105,13 +110,14 @@ fn forecast_all(measured: [Life], fit: Fit, goal: Goal) -> List<Forecast> {
   claim every forecast in result {
     measured.has(forecast.life)
       and forecast.life.outcome is :running
-      and forecast.chance == fit.chance(forecast.life.days, goal)
+      and forecast.chance == advice.chance(fits, forecast.life.days, goal)
       and forecast.should_replace
-        == (fit.trend() is :wear and forecast.chance < min(goal.target, fit.chance(0, goal)))
+        == (fits.any(fit => shows_wear(fit))
+          and forecast.chance < min(goal.target, advice.chance(fits, 0, goal)))
   }
 
   installed = measured.filter(life => life.outcome is :running)
-  forecasts = installed.map(life => fit.forecast(life, goal))
+  forecasts = installed.map(life => advice.forecast(fits, life, goal))
   prove identical(forecasts.map(forecast => forecast.life), installed)
   forecasts.sorted_by(forecast => (forecast.chance, -forecast.life.days))
 }

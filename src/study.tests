@@ -16,7 +16,7 @@ test "the next season is like the last year" {
 test "wear is seldom seen where age makes no difference" {
   (slope, count) = (each(0.7, 1.0), each(8, 40))
   false_alarms = List.filled_by(300, seed => seed).count(seed => {
-    samples.study_of(samples.drawn_lives(slope, count, seed)).fit?.trend() == :wear
+    samples.study_of(samples.drawn_lives(slope, count, seed)).single_fit()?.trend() == :wear
   })
 
   expect false_alarms <= 15
@@ -24,24 +24,24 @@ test "wear is seldom seen where age makes no difference" {
 
 test "plain wear and plain early failures are told apart" {
   seed = each(0..20)
-  expect samples.study_of(samples.drawn_lives(3.0, 60, seed)).fit?.trend() == :wear
+  expect samples.study_of(samples.drawn_lives(3.0, 60, seed)).single_fit()?.trend() == :wear
 
   // One draw happens to have few very short lives. Its slopes run from 0.60 to 1.01.
   expected: Trend = if seed == 5 { :unclear } else { :early_failures }
-  expect samples.study_of(samples.drawn_lives(0.5, 60, seed)).fit?.trend() == expected
+  expect samples.study_of(samples.drawn_lives(0.5, 60, seed)).single_fit()?.trend() == expected
 }
 
 test "a bad batch doesn't condemn the bearings that outlived it" {
   batch = [50, 51, 52].map(days => life(days, :failed))
   study = samples.study_of(batch + List.filled(30, life(1000, :running)))
-  expect study.fit?.trend() == :early_failures
+  expect study.single_fit()?.trend() == :early_failures
   expect study.forecasts.size == 30 and study.forecasts.all(forecast => forecast.chance > 95)
   expect not study.forecasts.any(forecast => forecast.should_replace)
 }
 
 // By a Weibull line, a bearing of some age adds (age / η)^β to the number of failures to expect.
 fn check_failures_are_accounted_for(study: Study) {
-  line = study.fit?.line else return
+  line = study.single_fit()?.line else return
   expected = study.lives.sum(each => (F64(each.days) / line.scale).pow(line.slope))
   expect (expected / F64(study.points.size)).is_near(1.0, 1e-6)
 }
@@ -75,7 +75,7 @@ test "a stop of any length changes no result" (drawn: List<(Age, Outcome)>, at: 
   )
 
   expect paused.lives.map(each => each.days) == drawn.map(((days, _)) => days)
-  expect paused.fit == steady.fit
+  expect paused.single_fit() == steady.single_fit()
   expect paused.forecasts.map(each => (each.chance, each.should_replace))
     == steady.forecasts.map(each => (each.chance, each.should_replace))
 }

@@ -11,20 +11,22 @@ pub fn chance(percent: Percent) -> Text {
 }
 
 pub spec fn shows_wear(study: Study) -> Bool {
-  study.fit is some(fit) and fit.line.slope > 1.0 and fit.slopes.low > 1.0
+  study.causes.any(cause => advice.shows_wear(cause.fit))
+}
+
+pub spec fn shows_early_failures(study: Study) -> Bool {
+  study.causes.any(cause => advice.shows_early_failures(cause.fit))
 }
 
 pub fn headline(study: Study) -> Str {
   claim result.starts_with("Wear") == shows_wear(study)
   claim result.starts_with("Early failures")
-    == (study.fit is some(fit) and fit.line.slope < 1.0 and fit.slopes.high < 1.0)
+    == (shows_early_failures(study) and not shows_wear(study))
 
-  match study.fit?.trend() {
-    some(:wear) => "Wear: risk rises with age"
-    some(:early_failures) => "Early failures: risk falls with age"
-    some(:unclear) => "No clear link between age and risk"
-    none => "Too few failures to fit a line"
-  }
+  if study.causes.is_empty() { return "Too few failures to fit a line" }
+  if study.shows(:wear) { return "Wear: risk rises with age" }
+  if study.shows(:early_failures) { return "Early failures: risk falls with age" }
+  "No clear link between age and risk"
 }
 
 pub fn recommendation(study: Study) -> Text {
@@ -38,14 +40,16 @@ pub fn recommendation(study: Study) -> Text {
     every forecast in study.forecasts { forecast.chance >= study.goal.target }
   }
 
-  fit = study.fit
-    else return "A line needs failures at two different ages, so no chances are given."
-  match fit.trend() {
-    :wear => replacements(study)
-    :early_failures =>
-      "Don't replace bearings for their age. Look at mounting, alignment and lubrication."
-    :unclear => "These records give no reason to replace a bearing for its age."
+  if study.causes.is_empty() {
+    return "A line needs failures at two different ages, so no chances are given."
   }
+
+  if study.shows(:wear) { return replacements(study) }
+  if study.shows(:early_failures) {
+    return "Don't replace bearings for their age. Look at mounting, alignment and lubrication."
+  }
+
+  "These records give no reason to replace a bearing for its age."
 }
 
 fn replacements(study: Study) -> Text {
@@ -73,14 +77,14 @@ pub fn figures(study: Study) -> List<(Text, Text)> {
     ("Last running day", date(study.mill.last)),
   ]
 
-  fit = study.fit else return found
+  fit = study.single_fit() else return found
   found + [
     ("Slope (β)", slope(fit.line.slope)),
     ("95% range of the slope", "{slope(fit.slopes.low)} to {slope(fit.slopes.high)}"),
     ("10% fail by (B10)", days(fit.line.age_at(0.1))),
     ("63.2% fail by (η)", days(fit.line.scale)),
     ("Next season", counted(study.goal.season, "day")),
-    ("A new bearing's chance", chance(fit.chance(0, study.goal))),
+    ("A new bearing's chance", chance(study.chance(0))),
   ]
 }
 
