@@ -6,8 +6,9 @@ import ./weibull { Line }
 pub type Trend = early_failures | unclear | wear
 
 // The likeliest line, the range of slopes that the lives allow, and the least-squares slope through
-// the points, which is only there to be checked against that range.
-pub data Fit { line: Line, slopes: SlopeRange, points_slope: F64 }
+// the points, which is only there to be checked against that range. Without failures at two
+// different ages, the line is one of constant risk, and has neither.
+pub data Fit { line: Line, slopes: SlopeRange?, points_slope: F64? }
 
 // A chance, rounded down. The advice goes by the same number that the shop is shown.
 pub type Percent = Int where 0 <= it <= 99
@@ -23,12 +24,17 @@ pub data Forecast { life: Life, chance: Percent, should_replace: Bool }
 
 // Three early failures that are days apart lie on a steep line, which is ruled out if other
 // bearings have run for years.
-pub fn Fit.points_agree(self) -> Bool { @slopes.low <= @points_slope <= @slopes.high }
+pub fn Fit.points_agree(self) -> Bool {
+  (some(slopes), some(points_slope)) = (@slopes, @points_slope) else return true
+  slopes.low <= points_slope <= slopes.high
+}
 
-pub spec fn shows_wear(fit: Fit) -> Bool { fit.line.slope > 1.0 and fit.slopes.low > 1.0 }
+pub spec fn shows_wear(fit: Fit) -> Bool {
+  fit.line.slope > 1.0 and fit.slopes is some(slopes) and slopes.low > 1.0
+}
 
 pub spec fn shows_early_failures(fit: Fit) -> Bool {
-  fit.line.slope < 1.0 and fit.slopes.high < 1.0
+  fit.line.slope < 1.0 and fit.slopes is some(slopes) and slopes.high < 1.0
 }
 
 // Risk rises with age if the slope is above 1, and falls if it's below.
@@ -36,8 +42,9 @@ pub fn Fit.trend(self) -> Trend {
   claim (result is :wear) == shows_wear(self)
   claim (result is :early_failures) == shows_early_failures(self)
 
-  if @line.slope > 1.0 and @slopes.low > 1.0 { return :wear }
-  if @line.slope < 1.0 and @slopes.high < 1.0 { return :early_failures }
+  slopes = @slopes else return :unclear
+  if @line.slope > 1.0 and slopes.low > 1.0 { return :wear }
+  if @line.slope < 1.0 and slopes.high < 1.0 { return :early_failures }
   :unclear
 }
 

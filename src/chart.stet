@@ -72,9 +72,9 @@ fn stroke(class: Str, segment: paper.Segment?) -> List<Html> {
 }
 
 fn failure_dot(frame: Paper, point: Point, causes: [Text]) -> Html {
-  class = "failure {color(causes.find(sheet.key(cause(point))))}"
+  class = "failure {color(causes.find(sheet.key(point.life.reason())))}"
   svg.with_tip(
-    "{tip(point.life)}, {cause(point)}",
+    "{tip(point.life)}, {point.life.reason()}",
     svg.dot(class, frame.x(F64(point.life.days)), frame.y(point.share)),
   )
 }
@@ -99,14 +99,10 @@ fn tip(life: Life) -> Text {
   "{life.bearing.position}: {wording.counted(life.days, "day")}"
 }
 
-fn cause(point: Point) -> Text {
-  (point.life.bearing.removal else panic("a failed bearing was removed")).reason
-}
-
 // The keys of the causes that get a color, commonest first.
 fn common_causes(points: [Point]) -> List<Text> {
   var counts = Map<Text, Int>()
-  for point in points { counts.increment(sheet.key(cause(point))) }
+  for point in points { counts.increment(sheet.key(point.life.reason())) }
   counts.entry_list()
     .sorted_by(entry => -entry.value)
     .first_items(cause_colors)
@@ -121,8 +117,10 @@ fn color(place: Int?) -> Text {
 pub fn key(study: Study, width: F64) -> List<Html> {
   var entries = List<(Html, Text)>(), others = study.points.size
   for at, name in common_causes(study.points) {
-    alike = study.points.filter(point => sheet.key(cause(point)) == name)
-    entries.push((svg.dot(color(at), 12.0, -4.0), "Failed: {cause(alike[0])} ({alike.size})"))
+    alike = study.points.filter(point => sheet.key(point.life.reason()) == name)
+    entries.push(
+      (svg.dot(color(at), 12.0, -4.0), "Failed: {alike[0].life.reason()} ({alike.size})")
+    )
     others -= alike.size
   }
 

@@ -30,7 +30,7 @@ fn check_rows(study: Study) {
   picture = Picture(plot.draw(study))
   tracks = picture.find("rect", "track")
   installed = study.lives.filter(life => life.outcome is :running)
-  expect tracks.size == if study.single_fit() is none { 0 } else { installed.size }
+  expect tracks.size == if study.causes.is_empty() { 0 } else { installed.size }
   if tracks.is_empty() { return }
 
   [title] = picture.find("text", "heading") else panic("the rows have a heading")
@@ -53,11 +53,13 @@ fn check_rows(study: Study) {
   }
 }
 
-// The chance and the advice are worked out again from the bearing's age and the fit.
+// The chance and the advice are worked out again from the bearing's age and the fits.
 fn check_row(row: [Shape], life: Life, study: Study) {
-  fit = study.single_fit() else panic("there are only rows with a fit")
   (chance, when_new) = (study.chance(life.days), study.chance(0))
-  is_wear = fit.line.slope > 1.0 and fit.slopes.low > 1.0
+  is_wear = study.causes.any(cause => {
+    cause.fit.line.slope > 1.0 and cause.fit.slopes is some(slopes) and slopes.low > 1.0
+  })
+
   is_due = is_wear and chance < study.goal.target and chance < when_new
 
   var words: List<Text> = [life.bearing.position, counted(life.days, "day"), wording.chance(chance)]

@@ -3,6 +3,7 @@ import random
 import ./advice { Goal }
 import ./bearings { Bearing, Removal }
 import ./calendar { Calendar, Run }
+import ./causes { Names }
 import ./lives { Life, Outcome }
 import ./study { Study }
 
@@ -20,9 +21,15 @@ pub fn life(days: Size, outcome: Outcome, position: Str = "A") -> Life {
   Life { bearing: Bearing { line: 2, position, installed, removal }, days, outcome }
 }
 
-pub fn study_of(lives: [Life]) -> Study {
+pub fn failure(days: Size, reason: Str) -> Life {
+  var failed = life(days, :failed)
+  if edit failed.bearing.removal is some(removal) { removal.reason = reason }
+  failed
+}
+
+pub fn study_of(lives: [Life], names: Names? = none) -> Study {
   mill = Calendar([Run { first: 1, last: last_day }])
-  Study(lives.map(each => each.bearing), mill, Goal { season: 200, target: 80 }, last_day)
+  Study(lives.map(each => each.bearing), mill, Goal { season: 200, target: 80 }, last_day, names)
 }
 
 pub type Age = Int where 0 <= it <= 3000
@@ -30,6 +37,29 @@ pub type Age = Int where 0 <= it <= 3000
 // Gives each bearing a position of its own, so that its marks and rows can be told apart.
 pub fn named_study(drawn: [(Age, Outcome)]) -> Study {
   study_of(List.filled_by(drawn.size, at => life(drawn[at].0, drawn[at].1, "P{at}")))
+}
+
+// Gives each bearing a position of its own too.
+pub fn by_cause(lives: [Life]) -> Study {
+  var named = copy lives
+  for at, edit each in named { each.bearing.position = "P{at}" }
+  study_of(named, Names())
+}
+
+// How a generated bearing's life ended.
+pub type Ending = wear | seized | broken | healthy | running
+
+pub fn lives_of(drawn: [(Age, Ending)]) -> List<Life> {
+  drawn.map(((days, ending)) => match ending {
+    :healthy => life(days, :removed_healthy)
+    :running => life(days, :running)
+    :wear | :seized | :broken => failure(days, ending.name)
+  })
+}
+
+// Bearings that wear out, and a few that were mounted badly. One line through both misses the wear.
+pub fn worn_and_seized() -> List<Life> {
+  drawn_lives(4.0, 60, 1) + [1, 2, 3, 5, 8, 13, 21, 34].map(days => failure(days, "seized"))
 }
 
 // Each kind of study that's shown differently.

@@ -2,7 +2,7 @@
 import ./advice { Fit, Forecast, Goal, Percent, SeasonDays, Trend, shows_wear }
 import ./bearings { Bearing }
 import ./calendar { Calendar, Day }
-import ./causes { Cause }
+import ./causes { Cause, Names }
 import ./likelihood
 import ./lives { Life }
 import ./ranks { Point }
@@ -15,7 +15,7 @@ pub type Study {
   pub readonly mill: Calendar,
   pub readonly today: Day,
   pub readonly lives: List<Life>,
-  pub readonly points: List<Point>,
+  pub readonly points: List<Point>,  // ranked together, whatever their causes
   pub readonly causes: List<Cause>,
   pub readonly forecasts: List<Forecast>,
 }
@@ -23,7 +23,14 @@ pub type Study {
     if forecast.should_replace { @causes.any(cause => shows_wear(cause.fit)) }
   }
 
-pub fn Study.new(records: [Bearing], mill: Calendar, goal: Goal, today: Day) -> Study {
+// Given `names`, each cause is fitted apart. Otherwise all the failures are one cause.
+pub fn Study.new(
+  records: [Bearing],
+  mill: Calendar,
+  goal: Goal,
+  today: Day,
+  names: Names? = none,
+) -> Study {
   claim result.goal == goal and identical(result.mill, mill) and result.today == today
   claim result.lives.size == records.size
   claim every at in 0..records.size { lives.is_life_of(result.lives[at], records[at], mill) }
@@ -46,9 +53,10 @@ pub fn Study.new(records: [Bearing], mill: Calendar, goal: Goal, today: Day) -> 
   }
 
   // The line and its range come from all the lives, whatever the points look like.
-  claim every cause in result.causes {
+  claim if result.causes is [cause] {
     identical(cause.fit.line, likelihood.estimate(result.lives).line)
-      and identical(cause.fit.slopes, likelihood.estimate(result.lives).slopes)
+      and cause.fit.slopes is some(slopes)
+      and identical(slopes, likelihood.estimate(result.lives).slopes)
   }
 
   // Given a fit, each installed bearing has just one forecast.
@@ -84,13 +92,18 @@ pub fn Study.new(records: [Bearing], mill: Calendar, goal: Goal, today: Day) -> 
     return Study { goal, mill, today, lives: measured, points, causes: [], forecasts: [] }
   }
 
-  fitted: List<Cause> = [causes.together(measured, points)]
+  fitted: List<Cause> = if names is some(given) {
+    causes.split(measured, given)
+  } else {
+    [Cause { name: none, points, fit: causes.fit(measured, points) }]
+  }
+
   forecasts = forecast_all(measured, fitted.map(cause => cause.fit), goal)
   Study { goal, mill, today, lives: measured, points, causes: fitted, forecasts }
 }
 
-// The one fit to all the failures.
-pub fn Study.single_fit(self) -> Fit? { @causes.first()?.fit }
+// The one fit to all the failures, unless they were sorted into causes.
+pub fn Study.single_fit(self) -> Fit? { @causes.first_where(cause => cause.name is none)?.fit }
 
 // Whether some cause has this trend.
 pub fn Study.shows(self, trend: Trend) -> Bool { @causes.any(cause => cause.fit.trend() == trend) }

@@ -1,6 +1,6 @@
 // The words that the report and the plot share.
 import time
-import ./advice { Percent }
+import ./advice { Fit, Percent }
 import ./calendar { Day }
 import ./study { Study }
 
@@ -80,7 +80,7 @@ pub fn figures(study: Study) -> List<(Text, Text)> {
   fit = study.single_fit() else return found
   found + [
     ("Slope (β)", slope(fit.line.slope)),
-    ("95% range of the slope", "{slope(fit.slopes.low)} to {slope(fit.slopes.high)}"),
+    ("95% range of the slope", slope_range(fit)),
     ("10% fail by (B10)", days(fit.line.age_at(0.1))),
     ("63.2% fail by (η)", days(fit.line.scale)),
     ("Next season", counted(study.goal.season, "day")),
@@ -95,6 +95,11 @@ pub fn counted(count: Int, noun: Str) -> Text {
 
 fn slope(value: F64) -> Text {
   value.to_fixed(if value < 100.0 { 2 } else { 0 })
+}
+
+fn slope_range(fit: Fit) -> Text {
+  slopes = fit.slopes else return ""
+  "{slope(slopes.low)} to {slope(slopes.high)}"
 }
 
 // A flat line can put an age dozens of digits out, which means nothing and wouldn't fit the plot.

@@ -1,0 +1,91 @@
+import ./lives { Outcome }
+import ./samples { Age, Ending, by_cause, failure, life, lives_of, study_of }
+
+fn counts(lives: [Life], names: Names = Names()) -> List<(Text, Int)> {
+  split(lives, names).map(cause => (cause.name else "", cause.points.size))
+}
+
+test "a cause is spelled as in its first dot, whatever the case and accents of the others" {
+  lives = [failure(0, "RUIDO"), failure(90, "Ruído"), failure(5, "ruido")]
+  expect counts(lives) == [("Ruído", 2)]
+}
+
+test "causes come in order of most dots, and then of their first dot in the file" {
+  lives = [(0, "a"), (0, "none"), (9, "b"), (5, "a"), (7, "c"), (8, "c")]
+  expect counts(lives.map(((days, reason)) => failure(days, reason)))
+    == [("c", 2), ("b", 1), ("a", 1)]
+}
+
+test "a cause without dots at two ages has a constant risk" {
+  lives = [failure(100, "a"), failure(100, "a"), failure(300, "b"), life(500, :running)]
+  constant = Fit { line: Line { slope: 1.0, scale: 500.0 }, slopes: none, points_slope: none }
+  expect split(lives, Names()).map(cause => cause.fit)
+    == [constant, Fit { ..constant, line: Line { slope: 1.0, scale: 1000.0 } }]
+  expect constant.trend() == :unclear and constant.points_agree()
+}
+
+test "the wear that one line hides is found" {
+  (together, apart) = (study_of(samples.worn_and_seized()), by_cause(samples.worn_and_seized()))
+  expect not together.forecasts.any(forecast => forecast.should_replace)
+  expect apart.causes.map(cause => cause.fit.trend()) == [:wear, :early_failures]
+  expect apart.forecasts.any(forecast => forecast.should_replace)
+}
+
+test "every failure that ran is one dot, under its own cause" (drawn: List<(Age, Ending)>) {
+  study = by_cause(lives_of(drawn))
+  expect study.causes.is_empty() == study_of(lives_of(drawn)).causes.is_empty()
+  if study.causes.is_empty() { return }
+
+  dots = study.causes.flat_map(cause => {
+    cause.points.map(point => "{point.life.bearing.position} {cause.name else ""}")
+  })
+
+  failures = study.lives.filter(each => each.outcome is :failed and each.days > 0)
+  expect dots.sorted() == failures.map(each => "{each.bearing.position} {each.reason()}").sorted()
+}
+
+test "a cause is fitted as if the other failures were healthy" (drawn: List<(Age, Ending)>) {
+  study = by_cause(lives_of(drawn))
+  for cause in study.causes {
+    alone = study_of(lives_of(drawn.map(((days, ending)) => {
+      (days, if ending is :running or ending.name == cause.name { ending } else { Ending.healthy })
+    })))
+
+    expect places(cause.points) == places(alone.points)
+    if alone.single_fit() is some(same) { expect cause.fit == same }
+    expect (cause.fit.slopes is none) == alone.causes.is_empty()
+
+    line = cause.fit.line
+    expected = study.lives.sum(each => (F64(each.days) / line.scale).pow(line.slope))
+    expect (expected / F64(cause.points.size)).is_near(1.0, 1e-6)
+  }
+}
+
+fn places(points: [Point]) -> List<(Size, F64, F64)> {
+  points.map(point => (point.life.days, point.rank, point.share))
+}
+
+test "every cause counts in a bearing's chance" (drawn: List<(Age, Ending)>) {
+  study = by_cause(lives_of(drawn) + if each(true, false) { samples.worn_and_seized() } else { [] })
+  for forecast in study.forecasts {
+    var percent = 100.0
+    for cause in study.causes {
+      against_one = cause.fit.line.chance(forecast.life.days, study.goal.season)
+      expect F64(forecast.chance) <= 100.0 * against_one
+      percent *= against_one
+    }
+
+    expect F64(forecast.chance) >= percent - 1.000001
+    expect F64(forecast.chance) <= percent + 0.000001
+  }
+}
+
+// A failure that never ran isn't a dot, so its reason doesn't make a second cause.
+test "with just one cause, the ranks, chances and marks don't change" (
+  drawn: List<(Age, Outcome)>,
+) {
+  lives = drawn.map(((days, outcome)) => life(days, outcome)) + [failure(0, "broken")]
+  (together, apart) = (study_of(lives), study_of(lives, Names()))
+  expect apart.causes.map(cause => Cause { ..cause, name: none }) == together.causes
+  expect apart.forecasts == together.forecasts
+}
