@@ -1,5 +1,6 @@
 // Reasons to doubt a study, although its records could be read.
 import ./calendar { Day, overlap_on }
+import ./causes { Cause }
 import ./sheet
 import ./study { Study }
 import ./wording { counted, date }
@@ -38,20 +39,27 @@ pub fn list(study: Study) -> List<Text> {
     found.push("{counted(unranked, "bearing")} failed with no running days, and can't be plotted.")
   }
 
-  fit = study.single_fit() else return found
-  if study.points.size < enough_failures {
-    found.push("The line rests on only {study.points.size} failures, so the chances are rough.")
-  }
-
-  if not fit.points_agree() {
-    found.push(
-      "A line through the points doesn't agree with all the lives."
-        + " Look for a bad batch, or a second cause."
-    )
-  }
-
+  for cause in study.causes { found += about_line(cause) }
   if study.shows(:wear) and study.chance(0) < study.goal.target {
     found.push("Even a new bearing falls short of the {study.goal.target}% target.")
+  }
+
+  found
+}
+
+fn about_line(cause: Cause) -> List<Text> {
+  var found = List<Text>()
+  which: Text = wording.name(cause).map(name => " for {name}") else ""
+  if cause.points.size < enough_failures {
+    failures = counted(cause.points.size, "failure")
+    found.push("The line{which} rests on only {failures}, so the chances are rough.")
+  }
+
+  if not cause.fit.points_agree() {
+    found.push(
+      "A line through the points{which} doesn't agree with all the lives."
+        + " Look for a bad batch, or a second cause."
+    )
   }
 
   found

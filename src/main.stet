@@ -6,6 +6,7 @@ import time
 import ./advice { Goal, SeasonDays, Target }
 import ./bearings
 import ./calendar { Day }
+import ./causes { Names }
 import ./plot
 import ./reasons { Reasons }
 import ./report
@@ -22,6 +23,7 @@ data Options {
   target: Target = 80,   // under wear, replace a bearing whose chance is below this
   failures: List<Text>,  // a reason for removal that means the bearing had failed
   healthy: List<Text>,   // a reason for removal that means it hadn't
+  by_cause: Bool,        // fit a line to each cause of failure apart
   today: Text?,          // make the report as of this date, such as 2026-04-30 or 30/04/2026
 }
 
@@ -97,11 +99,12 @@ fn run(options: Options, real_today: Day) {
     fail Stop { exit_code: bad_command, message: "\"{e.reason}\" is both --failure and --healthy" }
   }
 
+  names: Names? = if options.by_cause { Names() } else { none }
   today = choose_today(options.today, real_today)
   records = load(options.bearings, bytes => bearings.read(bytes, reasons, today))
   mill = load(options.runs, bytes => runs.read(bytes, today))
   goal = Goal { season: options.season else usual_season(mill), target: options.target }
-  study = Study(records, mill, goal, today)
+  study = Study(records, mill, goal, today, names)
   if options.out is some(out) { save_plot(study, out, options) }
   io.with_stdout(add => add(report.text(study))) catch e {
     fail Stop { exit_code: lost_output, message: "the report is incomplete: {e}" }

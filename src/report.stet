@@ -2,6 +2,7 @@
 import unicode
 import ./advice { Forecast }
 import ./cautions
+import ./causes { Cause }
 import ./lives { Life }
 import ./ranks { Point }
 import ./study { Study }
@@ -14,10 +15,29 @@ pub fn text(study: Study) -> Text {
     unicode.format_table(wording.figures(study).map(((label, value)) => [label, value]), []),
   ]
 
+  if study.is_by_cause() { sections.push(cause_table(study.causes)) }
   if not study.forecasts.is_empty() { sections.push(forecast_table(study.forecasts)) }
-  if not study.points.is_empty() { sections.push(failure_table(study.points)) }
+  if study.is_by_cause() {
+    for cause in study.causes {
+      sections.push(failure_table(cause.points, wording.name(cause)))
+    }
+  } else if not study.points.is_empty() {
+    sections.push(failure_table(study.points, none))
+  }
+
   sections.push(life_table(study.lives))
   sections.join("\n")
+}
+
+fn cause_table(causes: [Cause]) -> Text {
+  "Causes of failure\n" + unicode.format_table(wording.cause_table(causes), [
+    :left,
+    :right,
+    :right,
+    :right,
+    :right,
+    :right,
+  ])
 }
 
 fn forecast_table(forecasts: [Forecast]) -> Text {
@@ -36,7 +56,7 @@ fn forecast_table(forecasts: [Forecast]) -> Text {
   "Chance of lasting the next season\n" + unicode.format_table(rows, [:left, :right, :right])
 }
 
-fn failure_table(points: [Point]) -> Text {
+fn failure_table(points: [Point], cause: Text?) -> Text {
   var rows: List<List<Text>> = [["Position", "Days", "Adjusted rank", "Failed by then"]]
   for point in points {
     rows.push([
@@ -47,7 +67,8 @@ fn failure_table(points: [Point]) -> Text {
     ])
   }
 
-  "Failures, as plotted\n" + unicode.format_table(rows, [:left, :right, :right, :right])
+  which: Text = cause.map(name => ": {name}") else ""
+  "Failures, as plotted{which}\n" + unicode.format_table(rows, [:left, :right, :right, :right])
 }
 
 fn life_table(lives: [Life]) -> Text {

@@ -119,3 +119,10 @@ test "each bearing's row has its own chance, and only says to replace it under w
     "{forecast.life.bearing.position} {forecast.life.days} {wording.chance(forecast.chance)}{advice}"
   })
 }
+
+test "a line break in a reason doesn't break the lines that name its cause" {
+  report = text(samples.by_cause([5, 9].map(days => samples.failure(days, "worn\nout"))))
+  expect report.contains("\nCaution: The line for worn\u{fffd}out rests on only 2 failures")
+  expect report.contains("\nFailures, as plotted: worn\u{fffd}out\n")
+  expect not report.contains("worn\n")
+}

@@ -105,6 +105,8 @@ pub fn Study.new(
 // The one fit to all the failures, unless they were sorted into causes.
 pub fn Study.single_fit(self) -> Fit? { @causes.first_where(cause => cause.name is none)?.fit }
 
+pub fn Study.is_by_cause(self) -> Bool { @causes.any(cause => cause.name is not none) }
+
 // Whether some cause has this trend.
 pub fn Study.shows(self, trend: Trend) -> Bool { @causes.any(cause => cause.fit.trend() == trend) }
 

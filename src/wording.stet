@@ -1,7 +1,9 @@
 // The words that the report and the plot share.
+import printf
 import time
 import ./advice { Fit, Percent }
 import ./calendar { Day }
+import ./causes { Cause }
 import ./study { Study }
 
 pub fn date(day: Day) -> Text { "{time.Date.from_day_number(day)}" }
@@ -24,9 +26,12 @@ pub fn headline(study: Study) -> Str {
     == (shows_early_failures(study) and not shows_wear(study))
 
   if study.causes.is_empty() { return "Too few failures to fit a line" }
-  if study.shows(:wear) { return "Wear: risk rises with age" }
-  if study.shows(:early_failures) { return "Early failures: risk falls with age" }
-  "No clear link between age and risk"
+  match (study.shows(:wear), study.shows(:early_failures)) {
+    (true, true) => "Wear and early failures"
+    (true, false) => "Wear: risk rises with age"
+    (false, true) => "Early failures: risk falls with age"
+    (false, false) => "No clear link between age and risk"
+  }
 }
 
 pub fn recommendation(study: Study) -> Text {
@@ -44,12 +49,13 @@ pub fn recommendation(study: Study) -> Text {
     return "A line needs failures at two different ages, so no chances are given."
   }
 
-  if study.shows(:wear) { return replacements(study) }
-  if study.shows(:early_failures) {
-    return "Don't replace bearings for their age. Look at mounting, alignment and lubrication."
+  match (study.shows(:wear), study.shows(:early_failures)) {
+    (true, true) => "{replacements(study)} Also look at mounting, alignment and lubrication."
+    (true, false) => replacements(study)
+    (false, true) =>
+      "Don't replace bearings for their age. Look at mounting, alignment and lubrication."
+    (false, false) => "These records give no reason to replace a bearing for its age."
   }
-
-  "These records give no reason to replace a bearing for its age."
 }
 
 fn replacements(study: Study) -> Text {
@@ -77,15 +83,53 @@ pub fn figures(study: Study) -> List<(Text, Text)> {
     ("Last running day", date(study.mill.last)),
   ]
 
-  fit = study.single_fit() else return found
+  if study.causes.is_empty() { return found }
+  if study.single_fit() is some(fit) {
+    found += [
+      ("Slope (β)", slope(fit.line.slope)),
+      ("95% range of the slope", slope_range(fit)),
+      ("10% fail by (B10)", days(fit.line.age_at(0.1))),
+      ("63.2% fail by (η)", days(fit.line.scale)),
+    ]
+  }
+
   found + [
-    ("Slope (β)", slope(fit.line.slope)),
-    ("95% range of the slope", slope_range(fit)),
-    ("10% fail by (B10)", days(fit.line.age_at(0.1))),
-    ("63.2% fail by (η)", days(fit.line.scale)),
     ("Next season", counted(study.goal.season, "day")),
     ("A new bearing's chance", chance(study.chance(0))),
   ]
+}
+
+// A row of headings, and then a row for each cause.
+pub fn cause_table(causes: [Cause]) -> List<List<Text>> {
+  var rows: List<List<Text>> = [
+    ["Cause", "Failures", "Slope (β)", "95% range", "B10", "η", "Shows"],
+  ]
+  for cause in causes {
+    line = cause.fit.line
+    rows.push([
+      name(cause) else panic("the causes were fitted apart"),
+      "{cause.points.size}",
+      slope(line.slope),
+      slope_range(cause.fit),
+      days(line.age_at(0.1)),
+      days(line.scale),
+      finding(cause.fit),
+    ])
+  }
+
+  rows
+}
+
+// A quoted reason can hold a line break, which mustn't break the line that names it.
+pub fn name(cause: Cause) -> Text? { printf.replace_control_chars(try cause.name) }
+
+fn finding(fit: Fit) -> Str {
+  if fit.slopes is none { return "too few to tell" }
+  match fit.trend() {
+    :wear => "wear"
+    :early_failures => "early failures"
+    :unclear => "unclear"
+  }
 }
 
 // Has no comma between thousands, which a Brazilian would read as a decimal mark.

@@ -78,3 +78,12 @@ test slope {
   99.99 => "99.99"
   100.4 => "100"
 }
+
+test "under wear and early failures, mounting is mentioned even if no bearing is due" {
+  worn = [500, 550, 600, 650, 700].map(days => life(days, :failed))
+  study = samples.by_cause(worn + [1, 3, 9].map(days => samples.failure(days, "seized")))
+  expect headline(study) == "Wear and early failures"
+  expect recommendation(study)
+    == "No installed bearing is due for replacement before the next season."
+      + " Also look at mounting, alignment and lubrication."
+}
