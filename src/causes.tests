@@ -16,6 +16,26 @@ test "causes come in order of most dots, and then of their first dot in the file
     == [("c", 2), ("b", 1), ("a", 1)]
 }
 
+fn named(pairs: [Str]) -> Names {
+  var names = Names()
+  for typed in pairs { names.add(typed, Reasons([], [])) }
+  names
+}
+
+test "a cause is spelled as in its first name, even if that reason has no dot" {
+  names = named([" fatigue = WEAR ", "spalling=Wear", "broken=unused"])
+  expect counts([failure(5, "wear"), failure(7, "Spalling")], names) == [("WEAR", 2)]
+}
+
+test "two reasons can swap names" {
+  lives = [failure(5, "wear"), failure(7, "seized"), failure(9, "seized")]
+  expect counts(lives, named(["wear=seized", "seized=wear"])) == [("wear", 2), ("seized", 1)]
+}
+
+test "spaces aren't a name" {
+  expect named([each("wear= ", "wear=\u{a0}", " =wear")]) fails BadName { .. }
+}
+
 test "a cause without dots at two ages has a constant risk" {
   lives = [failure(100, "a"), failure(100, "a"), failure(300, "b"), life(500, :running)]
   constant = Fit { line: Line { slope: 1.0, scale: 500.0 }, slopes: none, points_slope: none }
@@ -88,4 +108,13 @@ test "with just one cause, the ranks, chances and marks don't change" (
   (together, apart) = (study_of(lives), study_of(lives, Names()))
   expect apart.causes.map(cause => Cause { ..cause, name: none }) == together.causes
   expect apart.forecasts == together.forecasts
+}
+
+test "giving every reason one name gives the same results as one line" (
+  drawn: List<(Age, Ending)>,
+) {
+  lives = lives_of(drawn)
+  (together, pooled) = (study_of(lives), study_of(lives, named(["seized=Wear", "broken=wear"])))
+  expect pooled.causes.map(cause => Cause { ..cause, name: none }) == together.causes
+  expect pooled.forecasts == together.forecasts
 }

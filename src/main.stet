@@ -24,6 +24,7 @@ data Options {
   failures: List<Text>,  // a reason for removal that means the bearing had failed
   healthy: List<Text>,   // a reason for removal that means it hadn't
   by_cause: Bool,        // fit a line to each cause of failure apart
+  causes: List<Text>,    // put a reason under the cause NAME, which implies --by-cause
   today: Text?,          // make the report as of this date, such as 2026-04-30 or 30/04/2026
 }
 
@@ -35,6 +36,7 @@ Options is cli.Cli {
   target as "--target PERCENT",
   failures as "--failure REASON",
   healthy as "--healthy REASON",
+  causes as "--cause REASON=NAME",
   today as "--today DATE"
 }
 
@@ -91,6 +93,19 @@ fn choose_today(given: Text?, real_today: Day) -> Day {
   date.day_number()
 }
 
+// Returns none unless each cause is to be fitted apart.
+fn cause_names(options: Options, reasons: Reasons) -> Names? {
+  if not options.by_cause and options.causes.is_empty() { return none }
+  var names = Names()
+  for typed in options.causes {
+    names.add(typed, reasons) catch e {
+      fail Stop { exit_code: bad_command, message: "--cause: {e.message}" }
+    }
+  }
+
+  names
+}
+
 fn run(options: Options, real_today: Day) {
   // No rule can look at the clock for itself, and so get around --today.
   claim never uses Clock
@@ -99,7 +114,7 @@ fn run(options: Options, real_today: Day) {
     fail Stop { exit_code: bad_command, message: "\"{e.reason}\" is both --failure and --healthy" }
   }
 
-  names: Names? = if options.by_cause { Names() } else { none }
+  names = cause_names(options, reasons)
   today = choose_today(options.today, real_today)
   records = load(options.bearings, bytes => bearings.read(bytes, reasons, today))
   mill = load(options.runs, bytes => runs.read(bytes, today))
