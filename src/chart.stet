@@ -1,5 +1,6 @@
-// Draws the failures and the fitted line on Weibull paper, and a key to them.
+// Draws the failures and the fitted lines on Weibull paper, and a key to them.
 import markup
+import ./causes { Cause }
 import ./lives { Life, Outcome }
 import ./paper { Paper }
 import ./ranks { Point }
@@ -15,17 +16,58 @@ pub const height = paper.height + 100.0
 // style.html has this many colors for causes of failure. Rarer causes share a gray.
 const cause_colors = 5
 
+// Gives each cause's line the color of its dots. A plot with one line for all does without it.
+const line_colors: Html = embed "line_colors.html"
+
 // The frame's top left corner is at the origin, and the labels lie outside it.
 pub fn draw(study: Study) -> List<Html> {
   ages = study.lives.map(life => life.days).filter(days => days > 0)
-  frame = Paper(ages, study.points.map(point => point.share))
-  var parts = grid(frame)
-  if study.single_fit() is some(fit) { parts += fitted_lines(frame, fit.line, study.points) }
-  causes = common_causes(study.points)
-  for point in study.points { parts.push(failure_dot(frame, point, causes)) }
-  parts
+  frame = Paper(ages, shares_to_show(study))
+  grid(frame)
+    + (if study.is_by_cause() { each_cause(frame, study.causes) } else { together(frame, study) })
     + strip(frame, study.lives, :running, "Installed", paper.height + 56.0)
     + strip(frame, study.lives, :removed_healthy, "Removed healthy", paper.height + 76.0)
+}
+
+fn shares_to_show(study: Study) -> List<F64> {
+  if not study.is_by_cause() { return study.points.map(point => point.share) }
+
+  // A rare cause's line can lie far below its dots, so the paper reaches down to where it ends.
+  oldest = study.lives.map(life => life.days).max() else panic("there are failures")
+  study.causes.flat_map(cause => {
+    cause.points.map(point => point.share) + [min(1.0 - cause.fit.line.chance(0, oldest), 0.5)]
+  })
+}
+
+// One line for all the failures, whose dots are colored by their reasons.
+fn together(frame: Paper, study: Study) -> List<Html> {
+  var parts = List<Html>()
+  for cause in study.causes {
+    parts += steady_line(frame, cause) + fitted_line(frame, cause, "")
+  }
+
+  reasons = common_reasons(study.points)
+  for point in study.points {
+    parts.push(failure_dot(frame, point, reasons.find(sheet.key(point.life.reason()))))
+  }
+
+  parts
+}
+
+// The commonest cause is drawn last, so that it's on top.
+fn each_cause(frame: Paper, causes: [Cause]) -> List<Html> {
+  var lines = List<Html>(), dots = List<Html>(), taken = Map<(Size, u64), Int>()
+  for at, cause in reverse causes { lines += fitted_line(frame, cause, " {color(at)}") }
+  for at, cause in causes {
+    for point in cause.points {
+      // Dots of two causes can be in the very same place, where the later one rings the earlier.
+      edit earlier = taken.get_or_insert((point.life.days, point.share.bits()), 0)
+      dots.push(failure_dot(frame, point, at, rings: min(earlier, cause_colors)))
+      earlier += 1
+    }
+  }
+
+  [line_colors] + steady_line(frame, causes[0]) + lines + dots.reversed()
 }
 
 fn grid(frame: Paper) -> List<Html> {
@@ -53,17 +95,28 @@ fn weight(rule: paper.Rule) -> Str {
   if rule.label is none { "minor" } else { "major" }
 }
 
-// The fit is solid only where there are failures to support it. A line of slope 1 crosses it midway
-// along what's seen of that part, or else of the rest, for the eye to compare it with.
-fn fitted_lines(frame: Paper, line: Line, points: [Point]) -> List<Html> {
-  (first, last) = (points[0].life.days, points[points.size - 1].life.days)
+// The ages of the youngest and the oldest failure.
+fn span(cause: Cause) -> (Size, Size) {
+  (cause.points[0].life.days, cause.points[cause.points.size - 1].life.days)
+}
+
+// The fit is solid only where there are failures to support it. `tint` is added to its classes.
+fn fitted_line(frame: Paper, cause: Cause, tint: Str) -> List<Html> {
+  (first, last) = span(cause)
+  stroke("beyond{tint}", frame.segment(cause.fit.line, frame.youngest, frame.oldest))
+    + stroke("fit{tint}", frame.segment(cause.fit.line, first, last))
+}
+
+// A line of slope 1 crosses the fit midway along what's seen of its solid part, or else of the
+// rest, for the eye to compare it with.
+fn steady_line(frame: Paper, cause: Cause) -> List<Html> {
+  line = cause.fit.line
+  (first, last) = span(cause)
   crossing =
     frame.middle_age(line, first, last) else frame.middle_age(line, frame.youngest, frame.oldest)
   middle = crossing else return []
   steady = Line { slope: 1.0, scale: middle / line.height_at(middle).exp() }
   stroke("steady", frame.segment(steady, frame.youngest, frame.oldest))
-    + stroke("beyond", frame.segment(line, frame.youngest, frame.oldest))
-    + stroke("fit", frame.segment(line, first, last))
 }
 
 fn stroke(class: Str, segment: paper.Segment?) -> List<Html> {
@@ -71,11 +124,11 @@ fn stroke(class: Str, segment: paper.Segment?) -> List<Html> {
   [svg.line(class, ends.x1, ends.y1, ends.x2, ends.y2)]
 }
 
-fn failure_dot(frame: Paper, point: Point, causes: [Text]) -> Html {
-  class = "failure {color(causes.find(sheet.key(point.life.reason())))}"
+fn failure_dot(frame: Paper, point: Point, place: Int?, rings: Int = 0) -> Html {
+  (x, y) = (frame.x(F64(point.life.days)), frame.y(point.share))
   svg.with_tip(
     "{tip(point.life)}, {point.life.reason()}",
-    svg.dot(class, frame.x(F64(point.life.days)), frame.y(point.share)),
+    svg.dot("failure {color(place)}", x, y, svg.dot_radius + 3.0 * F64(rings)),
   )
 }
 
@@ -99,8 +152,8 @@ fn tip(life: Life) -> Text {
   "{life.bearing.position}: {wording.counted(life.days, "day")}"
 }
 
-// The keys of the causes that get a color, commonest first.
-fn common_causes(points: [Point]) -> List<Text> {
+// The keys of the reasons that get a color, commonest first.
+fn common_reasons(points: [Point]) -> List<Text> {
   var counts = Map<Text, Int>()
   for point in points { counts.increment(sheet.key(point.life.reason())) }
   counts.entry_list()
@@ -110,18 +163,29 @@ fn common_causes(points: [Point]) -> List<Text> {
 }
 
 fn color(place: Int?) -> Text {
-  if place is some(at) { "cause{at}" } else { "other" }
+  if place is some(at) and at < cause_colors { "cause{at}" } else { "other" }
+}
+
+// The name of each color that the dots have, but for gray, and how many have it.
+fn colored_dots(study: Study) -> List<(Text, Int)> {
+  if study.is_by_cause() {
+    return study.causes.first_items(cause_colors).map(cause => {
+      (wording.name(cause) else panic("the causes were fitted apart"), cause.points.size)
+    })
+  }
+
+  common_reasons(study.points).map(reason => {
+    alike = study.points.filter(point => sheet.key(point.life.reason()) == reason)
+    (copy alike[0].life.reason(), alike.size)
+  })
 }
 
 // Explains the dots and lines, in a column this wide.
 pub fn key(study: Study, width: F64) -> List<Html> {
   var entries = List<(Html, Text)>(), others = study.points.size
-  for at, name in common_causes(study.points) {
-    alike = study.points.filter(point => sheet.key(point.life.reason()) == name)
-    entries.push(
-      (svg.dot(color(at), 12.0, -4.0), "Failed: {alike[0].life.reason()} ({alike.size})")
-    )
-    others -= alike.size
+  for at, (name, count) in colored_dots(study) {
+    entries.push((svg.dot(color(at), 12.0, -4.0), "Failed: {name} ({count})"))
+    others -= count
   }
 
   if others > 0 {

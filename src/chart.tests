@@ -1,7 +1,7 @@
 // These tests read the ages and shares back off the finished page, by the labels on its axes.
 import ./picture { Axis, Picture, Shape, is_at, level }
 import ./plot
-import ./samples { Age, Kind, life }
+import ./samples { Age, Ending, Kind, by_cause, failure, life }
 
 test "each kind of study is charted truly" { check_chart(samples.study_like(each(Kind.all))) }
 
@@ -26,6 +26,37 @@ test "a fit that's below the frame at every failure is only dashed" {
   expect Picture(plot.draw(study)).on_chart("line", "fit").is_empty()
 }
 
+test "each cause is charted truly, in its own color" {
+  check_chart(by_cause(samples.worn_and_seized()))
+  check_chart(samples.with_causes(samples.twelve_causes))
+}
+
+test "any causes are charted truly" (drawn: List<(Age, Ending)>) {
+  check_chart(by_cause(samples.lives_of(drawn)))
+}
+
+test "a cause's line is on the paper, even if it's far below its dot" {
+  study = by_cause([failure(100, "a"), failure(101, "b")] + List.filled(900, life(99, :running)))
+  check_chart(study)
+  expect Picture(plot.draw(study)).on_chart("line", "beyond").size == 2
+}
+
+test "a dot isn't hidden by another cause's in the same place" {
+  study = by_cause([failure(400, "a"), failure(400, "b"), failure(150, "c")])
+  [_, under, over] = Picture(plot.draw(study)).on_chart("circle", "failure") else panic("3 dots")
+  expect (under.x, under.y) == (over.x, over.y) and under.radius >= over.radius + 2.0
+}
+
+const colors: List<Text> = ["cause0", "cause1", "cause2", "cause3", "cause4", "other"]
+
+test "a cause's line has the color of its dots" {
+  page = plot.draw(samples.with_causes(samples.twelve_causes))
+  for class in colors {
+    fill = (page.cut_text("\n.{class} \{ fill: ").1 else panic("dots have a color"))[..7]
+    expect page.contains("\nline.{class} \{ stroke: {fill} }")
+  }
+}
+
 data Reading { picture: Picture, ages: Axis, shares: Axis }
 
 fn check_chart(study: Study) {
@@ -37,12 +68,18 @@ fn check_chart(study: Study) {
   }
 
   chart.check_axes()
-  chart.check_dots(study.points)
   chart.check_strip(study.lives, :running, "Installed")
   chart.check_strip(study.lives, :removed_healthy, "Removed healthy")
-  if study.single_fit() is some(fit) {
-    ages = study.points.map(point => F64(point.life.days))
-    chart.check_lines(fit.line, ages[0], ages[ages.size - 1])
+  if study.is_by_cause() {
+    chart.check_causes(study.causes)
+    return
+  }
+
+  chart.check_dots(picture.on_chart("circle", "failure"), study.points)
+  if study.causes is [cause] {
+    chart.check_steady(
+      chart.check_fit(cause, picture.on_chart("line", "beyond"), picture.on_chart("line", "fit"))
+    )
   } else {
     for class in ["fit", "beyond", "steady"] { expect picture.find("line", class).is_empty() }
   }
@@ -70,8 +107,29 @@ fn Reading.check_axes(self) {
   expect upright.words == "Share failed by that age" and upright.x < frame.x
 }
 
-fn Reading.check_dots(self, points: [Point]) {
-  dots = @picture.on_chart("circle", "failure")
+// The causes are drawn from the last to the first, and the gray ones only differ by that order.
+fn Reading.check_causes(self, causes: [Cause]) {
+  var dots = @picture.on_chart("circle", "failure").reversed()
+  var lines = @picture.shapes
+    .filter(
+      shape => shape.group == @picture.frame().group and shape.class.cut(' ').0 is "fit" | "beyond"
+    )
+    .reversed()
+  for at, cause in causes {
+    rest = dots.split_off(cause.points.size)
+    @check_dots(dots, cause.points)
+    dashed = lines.find_where(line => line.class.starts_with("beyond")) else panic("it has a line")
+    for shape in dots + lines[..=dashed] { expect shape.class.cut(' ').1 == colors[min(at, 5)] }
+    crossed = @check_fit(cause, [lines[dashed]], lines[..dashed])
+    if at == 0 { @check_steady(crossed) }
+    dots = rest
+    lines.remove_range(0, dashed + 1)
+  }
+
+  expect dots.is_empty() and lines.is_empty()
+}
+
+fn Reading.check_dots(self, dots: [Shape], points: [Point]) {
   expect dots.size == points.size
   for at, dot in dots {
     point = points[at]
@@ -98,33 +156,43 @@ fn Reading.check_strip(self, lives: [Life], outcome: Outcome, label: Str) {
   }
 }
 
-// `first` and `last` are the ages of the youngest and oldest failures.
-fn Reading.check_lines(self, fit: Line, first: F64, last: F64) {
+// Returns the solid line, or else the dashed one.
+fn Reading.check_fit(self, cause: Cause, beyond: [Shape], solid: [Shape]) -> Shape {
+  dashed = @line_on(beyond, cause.fit.line)
+  @check_whole(dashed)
+
   // The solid line spans the failures, as far as the fit is inside the frame at their ages.
-  frame = @picture.frame()
-  dashed = @line_on("beyond", fit)
-  var crossed = dashed
-  if @x(last) < dashed.x {
-    expect @picture.on_chart("line", "fit").is_empty()
-  } else {
-    crossed = @line_on("fit", fit)
-    expect is_at(crossed.x, max(@x(first), dashed.x))
-    expect is_at(crossed.x2, min(@x(last), dashed.x2))
+  ages = cause.points.map(point => F64(point.life.days))
+  (first, last) = (ages[0], ages[ages.size - 1])
+  if first == last or @x(last) < dashed.x {
+    expect solid.is_empty()
+    return dashed
   }
 
-  // The line of constant risk has a slope of 1, and crosses the fit in the middle.
-  age = @ages.value((crossed.x + crossed.x2) / 2.0)
-  height = @shares.value((crossed.y + crossed.y2) / 2.0)
-  steady = @line_on("steady", Line { slope: 1.0, scale: (age - height).exp() })
-  for whole in [dashed, steady] {
-    expect is_at(whole.x, frame.x) or is_at(whole.y, frame.y2)
-    expect is_at(whole.x2, frame.x2) or is_at(whole.y2, frame.y)
-  }
+  drawn = @line_on(solid, cause.fit.line)
+  expect is_at(drawn.x, max(@x(first), dashed.x))
+  expect is_at(drawn.x2, min(@x(last), dashed.x2))
+  drawn
 }
 
-// Finds the one line of this class, and expects both of its ends to lie on the curve.
-fn Reading.line_on(self, class: Str, curve: Line) -> Shape {
-  [drawn] = @picture.on_chart("line", class) else panic("expected one such line")
+// The line of constant risk has a slope of 1, and crosses the fit in the middle.
+fn Reading.check_steady(self, crossed: Shape) {
+  age = @ages.value((crossed.x + crossed.x2) / 2.0)
+  height = @shares.value((crossed.y + crossed.y2) / 2.0)
+  curve = Line { slope: 1.0, scale: (age - height).exp() }
+  @check_whole(@line_on(@picture.on_chart("line", "steady"), curve))
+}
+
+// The line runs from edge to edge.
+fn Reading.check_whole(self, line: Shape) {
+  frame = @picture.frame()
+  expect is_at(line.x, frame.x) or is_at(line.y, frame.y2)
+  expect is_at(line.x2, frame.x2) or is_at(line.y2, frame.y)
+}
+
+// Expects just one line, with both of its ends on the curve.
+fn Reading.line_on(self, lines: [Shape], curve: Line) -> Shape {
+  [drawn] = lines else panic("expected one such line")
   for (x, y) in [(drawn.x, drawn.y), (drawn.x2, drawn.y2)] {
     // The distance is taken across the line, since one can be nearly upright.
     miss = @shares.value(y) - curve.slope * (@ages.value(x) - curve.scale.ln())

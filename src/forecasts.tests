@@ -20,6 +20,13 @@ test "the rows are true for any lives" (drawn: List<(Age, Outcome)>) {
   check_rows(samples.named_study(drawn))
 }
 
+test "by cause, the rows go by every cause, and show the target if any shows wear" {
+  study = samples.by_cause(samples.worn_and_seized() + List.filled(40, samples.failure(9, "a")))
+  expect study.causes.map(cause => cause.fit.trend()) == [:unclear, :wear, :early_failures]
+  check_rows(study)
+  check_rows(samples.by_cause(samples.worn_and_seized()))
+}
+
 test "the heading gives the season, and the target only under wear" {
   start = "Each installed bearing's chance of lasting another season of 200 running days"
   expect heading(samples.study_like(:wear)) == "{start} (the mark is the 80% target)"

@@ -10,6 +10,7 @@ pub data Shape {
   y: F64,
   x2: F64,
   y2: F64,
+  radius: F64,
   words: Text,
   tip: Text,
   group: Int,
@@ -67,6 +68,7 @@ fn shape_of(element: Str, words: Str, inside: Group) -> Shape {
     y: inside.y + y,
     x2: inside.x + x2,
     y2: inside.y + y2,
+    radius: number(attribute(element, "r") else "0"),
     words: unescaped(words.trim()),
     tip: inside.tip,
     group: inside.number,

@@ -62,6 +62,18 @@ pub fn worn_and_seized() -> List<Life> {
   drawn_lives(4.0, 60, 1) + [1, 2, 3, 5, 8, 13, 21, 34].map(days => failure(days, "seized"))
 }
 
+// A cause for each name, with fewer dots from each to the next, and one dot from the seventh on.
+pub fn with_causes(names: [Text]) -> Study {
+  var lives = drawn_lives(3.0, 30, 2).filter(each => each.outcome is :running)
+  for at, name in names {
+    lives += List.filled_by(max(7 - at, 1), dot => failure(600 - 45 * at + 30 * dot, name))
+  }
+
+  by_cause(lives + [life(300, :removed_healthy)])
+}
+
+pub const twelve_causes: List<Text> = List.filled_by(12, at => "cause {at + 1}")
+
 // Each kind of study that's shown differently.
 pub type Kind = wear | early_failures | unclear | bad_batch | many | no_fit
 

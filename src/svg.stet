@@ -32,8 +32,10 @@ pub fn box(class: Str, x: F64, y: F64, width: F64, height: F64) -> Html {
   "<rect class='{class}' x='{px(x)}' y='{px(y)}' width='{px(width)}' height='{px(height)}'/>\n"
 }
 
-pub fn dot(class: Str, x: F64, y: F64) -> Html {
-  "<circle class='{class}' cx='{px(x)}' cy='{px(y)}' r='4.5'/>\n"
+pub const dot_radius = 4.5
+
+pub fn dot(class: Str, x: F64, y: F64, radius: F64 = dot_radius) -> Html {
+  "<circle class='{class}' cx='{px(x)}' cy='{px(y)}' r='{px(radius)}'/>\n"
 }
 
 pub fn text(class: Str, x: F64, y: F64, words: Str) -> Html {
