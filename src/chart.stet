@@ -180,8 +180,8 @@ fn colored_dots(study: Study) -> List<(Text, Int)> {
   })
 }
 
-// Explains the dots and lines, in a column this wide.
-pub fn key(study: Study, width: F64) -> List<Html> {
+// Explains the dots and lines, in a column this wide. Returns the drawing and its height.
+pub fn key(study: Study, width: F64) -> (List<Html>, F64) {
   var entries = List<(Html, Text)>(), others = study.points.size
   for at, (name, count) in colored_dots(study) {
     entries.push((svg.dot(color(at), 12.0, -4.0), "Failed: {name} ({count})"))
@@ -202,8 +202,18 @@ pub fn key(study: Study, width: F64) -> List<Html> {
     }
   }
 
-  List.filled_by(entries.size, at => {
-    (mark, label) = entries[at]
-    svg.group(0.0, 21.0 * F64(at), [mark, svg.fitted_text(34.0, 0.0, width - 34.0, label)])
-  })
+  var parts = List<Html>(), y = 0.0
+  for (mark, label) in entries {
+    // A cause's name can be any length, so it's wrapped and not squeezed.
+    lines: List<Html> = if study.is_by_cause() {
+      svg.lines("name", 34.0, 0.0, svg.wrap(label, width - 34.0))
+    } else {
+      [svg.fitted_text(34.0, 0.0, width - 34.0, label)]
+    }
+
+    parts.push(svg.group(0.0, y, [mark] + lines))
+    y += 21.0 + svg.line_height * F64(lines.size - 1)
+  }
+
+  (parts, y)
 }

@@ -148,3 +148,36 @@ pub fn Axis.value(self, pixel: F64) -> F64 {
 
 // Places are written to a tenth of a pixel, and the labels that they're read against are too.
 pub fn is_at(found: F64, expected: F64) -> Bool { (found - expected).abs() <= 0.25 }
+
+// Helvetica's widths for the characters from space to tilde, in thousandths of the font's size.
+const char_widths: List<Int> = [
+  278, 278, 355, 556, 556, 889, 667, 191, 333, 333, 389, 584, 278, 333, 278, 278, 556, 556, 556,
+  556, 556, 556, 556, 556, 556, 556, 278, 278, 584, 584, 584, 556, 1015, 667, 667, 722, 722, 667,
+  611, 778, 722, 278, 500, 667, 556, 833, 722, 778, 667, 778, 722, 667, 611, 722, 667, 944, 667,
+  667, 611, 278, 278, 278, 469, 556, 333, 556, 556, 500, 556, 556, 278, 556, 556, 222, 222, 500,
+  222, 833, 556, 556, 556, 556, 333, 500, 278, 556, 500, 722, 500, 500, 500, 334, 260, 334, 584,
+]
+
+pub data Extent { left: F64, right: F64, top: F64, bottom: F64 }
+
+// The room that a line of text takes. Any other character is taken to be as wide as it's high, and
+// bold to be a tenth wider.
+pub fn Shape.extent(self) -> Extent {
+  classes = @class.words().list()
+  size = match classes {
+    ["headline"] => 26.0
+    ["heading"] | ["lead"] => 15.0
+    else => if classes.has("small") { 11.0 } else { 13.0 }
+  }
+
+  is_bold = classes.any(class => class is "headline" | "heading" | "strong")
+  thousandths = @words.char_list().sum(char => char_widths.get(Int(char) - 32) else 1000)
+  width = F64(thousandths) * size / 1000.0 * if is_bold { 1.1 } else { 1.0 }
+  left = @x
+    - if classes.has("end") { width } else if classes.has("middle") { width / 2.0 } else { 0.0 }
+  Extent { left, right: left + width, top: @y - 0.75 * size, bottom: @y + 0.2 * size }
+}
+
+pub fn Extent.overlaps(self, other: Extent) -> Bool {
+  @left < other.right and other.left < @right and @top < other.bottom and other.top < @bottom
+}

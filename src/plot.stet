@@ -10,6 +10,7 @@ import ./wording
 
 const width = 1120.0
 const margin = 32.0
+const inner_width = width - 2.0 * margin
 const chart_left = margin + 96.0
 const side_left = chart_left + paper.width + 44.0
 const side_width = width - margin - side_left
@@ -25,16 +26,18 @@ pub fn draw(study: Study) -> Text {
 
   var y = 120.0
   for caution in cautions.list(study) {
-    parts.push(svg.text("caution", margin, y, "Caution: {caution}"))
-    y += 19.0
+    lines = svg.wrap("Caution: {caution}", inner_width)
+    parts += svg.lines("caution", margin, y, lines)
+    y += 19.0 + svg.line_height * F64(lines.size - 1)
   }
 
   y += 8.0
   parts.push(svg.group(chart_left, y, chart.draw(study)))
-  parts.push(svg.group(side_left, y + 10.0, side_panel(study)))
-  y += chart.height
+  (side, side_height) = side_panel(study)
+  parts.push(svg.group(side_left, y + 10.0, side))
+  y += max(chart.height, side_height)
   if not study.forecasts.is_empty() {
-    (chances, height) = forecasts.draw(study, width - 2.0 * margin)
+    (chances, height) = forecasts.draw(study, inner_width)
     parts.push(svg.group(margin, y + 32.0, chances))
     y += 32.0 + height
   }
@@ -42,7 +45,8 @@ pub fn draw(study: Study) -> Text {
   svg.document(width, y + margin, title, parts)
 }
 
-fn side_panel(study: Study) -> List<Html> {
+// Returns the drawing and its height.
+fn side_panel(study: Study) -> (List<Html>, F64) {
   var parts = List<Html>(), y = 0.0
   for (label, value) in wording.figures(study) {
     parts.push(svg.text("quiet", 0.0, y, label))
@@ -51,6 +55,7 @@ fn side_panel(study: Study) -> List<Html> {
     y += row_height
   }
 
-  parts.push(svg.group(0.0, y + row_height, chart.key(study, side_width)))
-  parts
+  (key, key_height) = chart.key(study, side_width)
+  parts.push(svg.group(0.0, y + row_height, key))
+  (parts, y + row_height + key_height)
 }

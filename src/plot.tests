@@ -1,6 +1,6 @@
 import ./lives { Outcome }
-import ./picture { Picture }
-import ./samples { Age, Kind, life, study_of }
+import ./picture { Extent, Picture, Shape }
+import ./samples { Age, Ending, Kind, life, study_of }
 
 const style: [u8] = embed "style.html"
 
@@ -84,12 +84,56 @@ test "every caution is on the page" {
   expect shown[0] == "Caution: 1 bearing failed with no running days, and can't be plotted."
 }
 
+test "each cause has all its words on the page" {
+  check_page(samples.by_cause(samples.worn_and_seized()))
+  check_page(samples.with_causes(samples.twelve_causes))
+}
+
+test "any causes have all their words on the page" (drawn: List<(Age, Ending)>) {
+  check_page(samples.by_cause(samples.lives_of(drawn)))
+}
+
+test "twelve long names neither overlap nor are cut off" {
+  word = each("montagem incorreta ", "LUBRIFICAÇÃO ", "W", "m@%", "il.", "摩耗")
+  length = each(3, 30)
+  study = samples.with_causes(samples.twelve_causes.map(name => "{word.repeat(length)}{name}"))
+  picture = Picture(draw(study))
+  check_nothing_is_hidden(picture)
+  check_nothing_overlaps(picture)
+
+  expect run_together(picture.find("text", "caution"))
+    == cautions.list(study).map(words => "Caution: {words}").join("").replace(" ", "")
+  names = run_together(picture.find("text", "name"))
+  for cause in study.causes[..5] {
+    expect names.contains("Failed: {cause.name else ""} ({cause.points.size})".replace(" ", ""))
+  }
+}
+
+// Leaves out the spaces, since a line can end at one or inside a word.
+fn run_together(texts: [Shape]) -> Text { texts.map(text => text.words).join("").replace(" ", "") }
+
+// No text leaves the page, or runs into the paper or into other text.
+fn check_nothing_overlaps(picture: Picture) {
+  (page, frame) = (picture.shapes[0], picture.frame())
+  var taken: List<Extent> = [
+    Extent { left: frame.x, right: frame.x2, top: frame.y, bottom: frame.y2 },
+  ]
+  for text in picture.shapes {
+    if text.tag != "text" or text.words == "Share failed by that age" { continue }  // It's upright.
+    room = text.extent()
+    expect 0.0 <= room.left and room.right <= page.x2 and 0.0 <= room.top and room.bottom <= page.y2
+    expect not taken.any(other => other.overlaps(room))
+    taken.push(room)
+  }
+}
+
 fn check_page(study: Study) {
   picture = Picture(draw(study))
   check_verdict(picture, study)
   check_figures(picture, study)
   check_key(picture, study)
   check_nothing_is_hidden(picture)
+  check_nothing_overlaps(picture)
 }
 
 // The headline, the advice and the cautions each have a line of their own, above the paper.
@@ -139,7 +183,7 @@ fn check_key(picture: Picture, study: Study) {
     ("steady", "Slope 1: constant risk"),
   ]
 
-  expect lines == if study.single_fit() is none { [] } else { expected }
+  expect lines == if study.causes.is_empty() { [] } else { expected }
 }
 
 // A shape is lost if it's off the page or under the background, and a line if it has no color.
@@ -149,7 +193,10 @@ fn check_nothing_is_hidden(picture: Picture) {
   for shape in picture.shapes {
     expect 0.0 <= min(shape.x, shape.x2) and max(shape.x, shape.x2) <= page.x2
     expect 0.0 <= min(shape.y, shape.y2) and max(shape.y, shape.y2) <= page.y2
-    if shape.tag == "line" { expect style.contains(".{shape.class} \{ stroke: #") }
+    if shape.tag == "line" {
+      expect style.contains(".{shape.class.cut(' ').0} \{ stroke: #")
+    }
+
     if shape.tag is "rect" | "circle" {
       expect style.contains(".{shape.class.trim_prefix("failure ")} \{ fill: #")
     }

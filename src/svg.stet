@@ -1,6 +1,7 @@
 // The few shapes that the plot is made of. Their looks are in style.html, by class.
 import markup
 import unicode
+import unicode/wrapping
 
 const style: Html = embed "style.html"
 
@@ -42,6 +43,12 @@ pub fn text(class: Str, x: F64, y: F64, words: Str) -> Html {
   "<text class='{class}' x='{px(x)}' y='{px(y)}'>{words}</text>\n"
 }
 
+pub const line_height = 16.0
+
+pub fn lines(class: Str, x: F64, y: F64, rows: [Text]) -> List<Html> {
+  List.filled_by(rows.size, at => text(class, x, y + line_height * F64(at), rows[at]))
+}
+
 // Reads upward.
 pub fn upright_text(class: Str, x: F64, y: F64, words: Str) -> Html {
   "<text class='{class}' transform='translate({px(x)} {px(y)}) rotate(-90)'>{words}</text>\n"
@@ -59,6 +66,45 @@ pub fn fitted_text(x: F64, y: F64, room: F64, words: Str) -> Html {
     <text class='name' x='{px(x)}' y='{px(y)}' textLength='{px(room)}' lengthAdjust='spacingAndGlyphs'>{words}</text>
 
     """
+}
+
+// Breaks text into lines that fit the room, at its spaces unless a word is too long by itself.
+pub fn wrap(words: Str, room: F64) -> List<Text> {
+  var pieces = ""
+  for word in words.words() {
+    var used = 0.0
+    for char in word.chars {
+      if used + widest_char(char) > room {
+        pieces.push(' ')
+        used = 0.0
+      }
+
+      pieces.push_char(char)
+      used += widest_char(char)
+    }
+
+    pieces.push(' ')
+  }
+
+  wrapping.at_spaces(pieces, room, widest)
+}
+
+// Unlike `text_width`, this errs on the wide side, so that any name stays within its room.
+pub fn widest(words: Str) -> F64 { words.char_list().sum(char => widest_char(char)) }
+
+fn widest_char(char: Char) -> F64 {
+  match char {
+    ' ' | 'f' | 'i' | 'j' | 'l' | 'r' | 't' | '.' | ',' | ':' | '(' | ')' => 4.5
+    'm' | 'w' | 'M' | 'W' | '@' | '%' => 13.5
+    'A'..='Z' | '&' => 10.5
+    '!'..='~' => 7.75
+    else => 13.5 * F64(unicode.display_width("{char}"))
+  }
+}
+
+test "text is wrapped at its spaces, and a word is only split if it has to be" {
+  expect wrap("no room  on one", 60.0) == ["no room", "on one"]
+  expect wrap("a WWWWWW b", 60.0) == ["a", "WWWW", "WW b"]
 }
 
 test "only a long name is squeezed" {
