@@ -162,7 +162,8 @@ fn common_reasons(points: [Point]) -> List<Text> {
     .map(entry => entry.key)
 }
 
-fn color(place: Int?) -> Text {
+// The class for the cause or reason that's in this place, counting from the commonest.
+pub fn color(place: Int?) -> Text {
   if place is some(at) and at < cause_colors { "cause{at}" } else { "other" }
 }
 

@@ -40,7 +40,9 @@ fn check_rows(study: Study) {
   expect tracks.size == if study.causes.is_empty() { 0 } else { installed.size }
   if tracks.is_empty() { return }
 
-  [title] = picture.find("text", "heading") else panic("the rows have a heading")
+  titles = picture.find("text", "heading")
+  expect titles.size == if study.is_by_cause() { 2 } else { 1 }
+  title = titles[titles.size - 1]
   expect title.words == heading(study)
   expect picture.on_chart("line", "minor").all(rule => rule.y2 + 15.0 < title.y)
 

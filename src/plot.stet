@@ -1,5 +1,6 @@
 // Lays out the SVG page.
 import markup
+import ./cause_table
 import ./cautions
 import ./chart
 import ./forecasts
@@ -36,6 +37,12 @@ pub fn draw(study: Study) -> Text {
   (side, side_height) = side_panel(study)
   parts.push(svg.group(side_left, y + 10.0, side))
   y += max(chart.height, side_height)
+  if study.is_by_cause() {
+    (rows, height) = cause_table.draw(study.causes, inner_width)
+    parts.push(svg.group(margin, y + 32.0, rows))
+    y += 32.0 + height
+  }
+
   if not study.forecasts.is_empty() {
     (chances, height) = forecasts.draw(study, inner_width)
     parts.push(svg.group(margin, y + 32.0, chances))
