@@ -51,10 +51,32 @@ pub fn Fit.trend(self) -> Trend {
 // The chance that a bearing of this age lasts the season, which it only does if it escapes every
 // cause of failure. It's never 100, since nothing is certain.
 pub fn chance(fits: [Fit], age: Size, goal: Goal) -> Percent {
+  // Every cause counts: the chance is never above the chance against any one of them.
+  claim every fit in fits { F64(result) <= fit.line.chance(age, goal.season) * 100.0 }
+
   var product = 1.0
-  for fit in fits { product *= fit.line.chance(age, goal.season) }
-  percent = (product * 100.0).floor().to_int(0, 100) else panic("a chance is from 0 to 1")
+  for at, fit in fits {
+    invariant 0.0 <= product <= 1.0
+    invariant every done in fits[..at] { product <= done.line.chance(age, goal.season) <= 1.0 }
+
+    against_one = fit.line.chance(age, goal.season)
+    if not (0.0 <= against_one <= 1.0) { panic("a chance is from 0 to 1") }
+    product *= against_one
+  }
+
+  percent = (product * 100.0).floor().to_int(0, 100) else panic("so is their product")
+  prove F64(percent) <= product * 100.0
+  prove every fit in fits { product * 100.0 <= fit.line.chance(age, goal.season) * 100.0 } by {
+    percents_keep_order(product, fit.line.chance(age, goal.season))
+  }
+
   min(percent, 99)
+}
+
+proof fn percents_keep_order(smaller: F64, larger: F64) {
+  require 0.0 <= smaller <= larger <= 1.0
+
+  claim smaller * 100.0 <= larger * 100.0
 }
 
 pub fn forecast(fits: [Fit], life: Life, goal: Goal) -> Forecast {

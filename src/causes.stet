@@ -49,13 +49,70 @@ fn Names.cause_of(self, life: Life) -> Text? {
   @causes.get(reason) else reason
 }
 
+// Every failure that ran is one dot, under exactly one cause, and there are no other dots.
+pub spec fn share_the_failures(causes: [Cause], lives: [Life]) -> Bool {
+  causes.sum(cause => cause.points.size)
+      == lives.count(life => life.outcome is :failed and life.days > 0)
+    and (every cause in causes {
+      every point in cause.points { lives.has(point.life) }
+    })
+    and every life in lives {
+      if life.outcome is :failed and life.days > 0 {
+        causes.count(cause => cause.points.any(point => point.life == life)) == 1
+      }
+    }
+}
+
 // Gives each cause that has a dot, in order of most dots, and then of the first dot in `lives`.
 pub fn split(lives: [Life], names: Names) -> List<Cause> {
+  claim share_the_failures(result, lives)
+  claim every cause in result { cause.points.size > 0 }
+  claim every at in 1..result.size { result[at - 1].points.size >= result[at].points.size }
+
+  // A lone cause is ranked and fitted just as all the failures together are.
+  claim if result is [cause] {
+    identical(cause.points, ranks.rank(lives))
+      and (cause.fit.slopes is not none) == have_two_ages(cause.points)
+      and if cause.fit.slopes is some(slopes) {
+        identical(cause.fit.line, likelihood.estimate(lives).line)
+          and identical(slopes, likelihood.estimate(lives).slopes)
+      }
+  }
+
   keys = Set.of(lives.filter_map(life => names.cause_of(life))).keys()
-  keys.map(key => fit_apart(lives, names, key)).sorted_by(cause => -cause.points.size)
+  causes = keys.map(key => fit_apart(lives, names, key))
+  proof each_counts_once(causes, keys, lives, names)
+  prove every life in lives {
+    is_under(life, keys, names) == (life.outcome is :failed and life.days > 0)
+  }
+
+  prove lives.count(life => is_under(life, keys, names))
+    == lives.count(life => life.outcome is :failed and life.days > 0)
+  prove share_the_failures(causes, lives)
+  prove if keys is [key] {
+    lives.all(life => names.cause_of(life) is none or names.cause_of(life) == key)
+  }
+
+  causes.sorted_by(cause => -cause.points.size)
+}
+
+// The cause's dots are just the failures that are under this key.
+spec fn has_dots_of(cause: Cause, key: Str, lives: [Life], names: Names) -> Bool {
+  cause.points.size == lives.count(life => names.cause_of(life) == key)
+    and (every point in cause.points {
+      lives.has(point.life) and names.cause_of(point.life) == key
+    })
+    and every life in lives {
+      if names.cause_of(life) == key { cause.points.any(point => point.life == life) }
+    }
 }
 
 fn fit_apart(lives: [Life], names: Names, key: Str) -> Cause {
+  claim has_dots_of(result, key, lives, names) and result.points.size > 0
+  claim if lives.all(life => names.cause_of(life) is none or names.cause_of(life) == key) {
+    identical(result.points, ranks.rank(lives)) and identical(result.fit, fit(lives, result.points))
+  }
+
   first = lives.first_where(life => names.cause_of(life) == key) else panic("a cause has a dot")
 
   // A bearing that failed some other way had escaped this cause until it was removed.
@@ -69,8 +126,20 @@ fn fit_apart(lives: [Life], names: Names, key: Str) -> Cause {
   Cause { name, points, fit: fit(seen, points) }
 }
 
+spec fn have_two_ages(points: [Point]) -> Bool {
+  any one in points {
+    any other in points { one.life.days < other.life.days }
+  }
+}
+
 // `points` are the failures among these lives, and there has to be one.
 pub fn fit(lives: [Life], points: [Point]) -> Fit {
+  claim (result.slopes is not none) == have_two_ages(points)
+  claim if result.slopes is some(slopes) {
+    identical(result.line, likelihood.estimate(lives).line)
+      and identical(slopes, likelihood.estimate(lives).slopes)
+  }
+
   points_slope = weibull.slope_through(points) else {
     scale = F64(lives.sum(life => Int(life.days))) / F64(points.size)
     return Fit { line: Line { slope: 1.0, scale }, slopes: none, points_slope: none }
@@ -78,4 +147,29 @@ pub fn fit(lives: [Life], points: [Point]) -> Fit {
 
   likeliest = likelihood.estimate(lives)
   Fit { line: likeliest.line, slopes: likeliest.slopes, points_slope }
+}
+
+spec fn is_under(life: Life, keys: [Text], names: Names) -> Bool {
+  names.cause_of(life) is some(key) and keys.has(key)
+}
+
+proof fn each_counts_once(causes: [Cause], keys: [Text], lives: [Life], names: Names) {
+  require causes.size == keys.size
+  require every at in 0..keys.size { not keys[..at].has(keys[at]) }
+  require every at in 0..keys.size { has_dots_of(causes[at], keys[at], lives, names) }
+
+  claim causes.sum(cause => cause.points.size) == lives.count(life => is_under(life, keys, names))
+  claim every life in lives {
+    causes.count(cause => cause.points.any(point => point.life == life))
+      == if is_under(life, keys, names) { 1 } else { 0 }
+  }
+
+  if keys.size > 0 {
+    last = keys.size - 1
+    each_counts_once(causes[..last], keys[..last], lives, names)
+    prove has_dots_of(causes[last], keys[last], lives, names)
+    prove lives.count(life => is_under(life, keys, names))
+      == lives.count(life => is_under(life, keys[..last], names))
+        + lives.count(life => names.cause_of(life) == keys[last])
+  }
 }

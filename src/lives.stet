@@ -7,8 +7,8 @@ pub type Outcome = failed | removed_healthy | running
 // `days` is how long the bearing ran, or has run so far.
 pub data Life { bearing: Bearing, days: Size, outcome: Outcome }
 
-// Why the bearing was removed, as the shop spelled it.
-pub fn Life.reason(self) -> Str { (@bearing.removal else panic("it was removed")).reason }
+// Why the bearing was removed, as the shop spelled it. As in its row, that's blank until it is.
+pub fn Life.reason(self) -> Str { @bearing.removal?.reason else "" }
 
 // The days of installation and removal both count if the mill ran on them, so a bearing that fails
 // on its first running day has a life of one day.

@@ -88,10 +88,9 @@ fn life_table(lives: [Life]) -> Text {
 }
 
 fn outcome(life: Life) -> Text {
-  reason = life.bearing.removal?.reason else ""
   match life.outcome {
-    :failed => "failed ({reason})"
-    :removed_healthy => "healthy ({reason})"
+    :failed => "failed ({life.reason()})"
+    :removed_healthy => "healthy ({life.reason()})"
     :running => "still running"
   }
 }

@@ -52,9 +52,14 @@ pub fn Study.new(
     }
   }
 
-  // The line and its range come from all the lives, whatever the points look like.
+  claim if result.causes.size > 0 { causes.share_the_failures(result.causes, result.lives) }
+  claim if names is none { result.causes.size <= 1 }
+
+  // With just one cause, `names` makes no difference to the ranks or the line. The line and its
+  // range come from all the lives, whatever the points look like.
   claim if result.causes is [cause] {
-    identical(cause.fit.line, likelihood.estimate(result.lives).line)
+    identical(cause.points, result.points)
+      and identical(cause.fit.line, likelihood.estimate(result.lives).line)
       and cause.fit.slopes is some(slopes)
       and identical(slopes, likelihood.estimate(result.lives).slopes)
   }
@@ -84,6 +89,13 @@ pub fn Study.new(
       and forecast.chance == result.chance(forecast.life.days)
       and forecast.should_replace
         == (result.shows(:wear) and forecast.chance < min(goal.target, result.chance(0)))
+  }
+
+  // No bearing's chance is above its chance against any one cause.
+  claim every forecast in result.forecasts {
+    every cause in result.causes {
+      F64(forecast.chance) <= cause.fit.line.chance(forecast.life.days, goal.season) * 100.0
+    }
   }
 
   measured = records.map(bearing => lives.measure(bearing, mill))
@@ -129,6 +141,12 @@ fn forecast_all(measured: [Life], fits: [Fit], goal: Goal) -> List<Forecast> {
       and forecast.should_replace
         == (fits.any(fit => shows_wear(fit))
           and forecast.chance < min(goal.target, advice.chance(fits, 0, goal)))
+  }
+
+  claim every forecast in result {
+    every fit in fits {
+      F64(forecast.chance) <= fit.line.chance(forecast.life.days, goal.season) * 100.0
+    }
   }
 
   installed = measured.filter(life => life.outcome is :running)

@@ -22,6 +22,7 @@ pub spec fn shows_early_failures(study: Study) -> Bool {
 
 pub fn headline(study: Study) -> Str {
   claim result.starts_with("Wear") == shows_wear(study)
+  claim (result == "Wear and early failures") == (shows_wear(study) and shows_early_failures(study))
   claim result.starts_with("Early failures")
     == (shows_early_failures(study) and not shows_wear(study))
 
