@@ -168,8 +168,5 @@ proof fn each_counts_once(causes: [Cause], keys: [Text], lives: [Life], names: N
     last = keys.size - 1
     each_counts_once(causes[..last], keys[..last], lives, names)
     prove has_dots_of(causes[last], keys[last], lives, names)
-    prove lives.count(life => is_under(life, keys, names))
-      == lives.count(life => is_under(life, keys[..last], names))
-        + lives.count(life => names.cause_of(life) == keys[last])
   }
 }
