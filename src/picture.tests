@@ -11,6 +11,7 @@ pub data Shape {
   x2: F64,
   y2: F64,
   radius: F64,
+  squeezed_to: F64?,
   words: Text,
   tip: Text,
   group: Int,
@@ -69,6 +70,7 @@ fn shape_of(element: Str, words: Str, inside: Group) -> Shape {
     x2: inside.x + x2,
     y2: inside.y + y2,
     radius: number(attribute(element, "r") else "0"),
+    squeezed_to: attribute(element, "textLength").map(digits => number(digits)),
     words: unescaped(words.trim()),
     tip: inside.tip,
     group: inside.number,
@@ -172,7 +174,7 @@ pub fn Shape.extent(self) -> Extent {
 
   is_bold = classes.any(class => class is "headline" | "heading" | "strong")
   thousandths = @words.char_list().sum(char => char_widths.get(Int(char) - 32) else 1000)
-  width = F64(thousandths) * size / 1000.0 * if is_bold { 1.1 } else { 1.0 }
+  width = @squeezed_to else (F64(thousandths) * size / 1000.0 * if is_bold { 1.1 } else { 1.0 })
   left = @x
     - if classes.has("end") { width } else if classes.has("middle") { width / 2.0 } else { 0.0 }
   Extent { left, right: left + width, top: @y - 0.75 * size, bottom: @y + 0.2 * size }

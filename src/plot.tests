@@ -1,3 +1,4 @@
+import ./causes
 import ./lives { Outcome }
 import ./picture { Extent, Picture, Shape }
 import ./samples { Age, Ending, Kind, life, study_of }
@@ -107,6 +108,12 @@ test "twelve long names neither overlap nor are cut off" {
   for cause in study.causes[..5] {
     expect names.contains("Failed: {cause.name else ""} ({cause.points.size})".replace(" ", ""))
   }
+}
+
+test "by cause, a long position doesn't run into its age" {
+  name = each("MANCAL DO ROLO SUPERIOR DO TERNO nº 4, LADO DA COROA", "Wm".repeat(70))
+  study = study_of(samples.worn_and_seized() + [life(1200, :running, name)], causes.Names())
+  check_nothing_overlaps(Picture(draw(study)))
 }
 
 // Leaves out the spaces, since a line can end at one or inside a word.

@@ -60,8 +60,9 @@ pub fn text_width(words: Str) -> F64 {
 }
 
 // Squeezes a name that looks too long for its room. If it were cut, two names might read the same.
-pub fn fitted_text(x: F64, y: F64, room: F64, words: Str) -> Html {
-  if text_width(words) <= room { return text("name", x, y, words) }
+// `width` takes the place of the usual estimate.
+pub fn fitted_text(x: F64, y: F64, room: F64, words: Str, width: F64? = none) -> Html {
+  if (width else text_width(words)) <= room { return text("name", x, y, words) }
   """
     <text class='name' x='{px(x)}' y='{px(y)}' textLength='{px(room)}' lengthAdjust='spacingAndGlyphs'>{words}</text>
 
