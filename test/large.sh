@@ -18,3 +18,16 @@ grep -q '^Next season  *215 days$' report
 [ "$(grep -c "<circle class='failure" plot.svg)" = 100000 ]
 [ "$(grep -c "class='track'" plot.svg)" = 100000 ]
 [ "$(tail -n 1 plot.svg)" = '</svg>' ]
+
+# The same failures, shared among twelve causes.
+awk -F, -v OFS=, '
+  BEGIN { split("failed failure broken seized spalling fatigue wear overheating falhou falha quebra fadiga", words, " ") }
+  $4 == "wear" { $4 = words[1 + count++ % 12] }
+  { print }
+' bearings.csv > causes.csv
+
+"$PROGRAM" causes.csv runs.csv --by-cause -o plot.svg > report
+[ "$(grep -c '^Failures, as plotted: ' report)" = 12 ]
+[ "$(grep -c "<circle class='failure" plot.svg)" = 100000 ]
+[ "$(grep -c "class='track'" plot.svg)" = 100000 ]
+[ "$(tail -n 1 plot.svg)" = '</svg>' ]
