@@ -19,6 +19,8 @@ records are made up, and its report begins:
 | `--season DAYS` | The running days in the next season. By default, as many as in the record's last 365 days. |
 | `--target PERCENT` | Under wear, a bearing with less chance than this is marked "replace". It's 80 by default. |
 | `--failure REASON`, `--healthy REASON` | Says what one of the shop's reasons for removal means. Each can be repeated. |
+| `--by-cause` | Fits a line to each cause of failure apart. |
+| `--cause REASON=NAME` | Puts a reason that means failure under the cause NAME, and implies `--by-cause`. It can be repeated, but can't give one reason two names. NAME may be another reason, but isn't looked up again. |
 | `--today DATE` | Stands for today in every rule, so that a report can be made again later. A record with a later date is refused. It's in either of the records' date forms, and can't be after the real today (in UTC), which is the default. |
 
 It exits with 1 for a mistake in the records, 2 for a wrong command or a file that can't be read,
@@ -66,9 +68,46 @@ fail at 500 and 600 days while eight still run at 856, a line through the two do
 the eight failed already, so the likeliest line is much flatter. If the least-squares slope through
 the dots is outside the range, a caution says to look for a bad batch or a second cause.
 
+## Fitting each cause apart
+When some bearings seize within weeks and the rest wear out, one line hides the wear. For the made-up
+records in example/mounting.csv, it says "No clear link between age and risk", and marks no bearing.
+With `--by-cause`, each reason that means failure gets its own line, and the report begins:
+
+    tmp/main example/mounting.csv example/runs.csv --by-cause
+
+    Wear and early failures
+    Replace 8 bearings whose chance of lasting the next season is below 80%. Also look at mounting, alignment and lubrication.
+
+**Pool the words that mean the same.** This shop has three words for wear, so one of its lines rests
+on only 6 failures. A line with few failures has a wide range, and may not show wear that's there.
+
+    tmp/main example/mounting.csv example/runs.csv --cause lascamento=desgaste --cause fadiga=desgaste
+
+    Causes of failure
+    Cause       Failures  Slope (β)     95% range       B10                η  Shows
+    desgaste          30       4.72  3.47 to 6.20  535 days         861 days  wear
+    travamento        12       0.23  0.12 to 0.39   19 days  over 99999 days  early failures
+
+- In a cause's ranks and line, other causes' failures count like healthy removals. Everywhere else
+  they're still failures.
+- A cause without dots at two different ages gets a constant risk, and is "too few to tell". Its slope
+  is 1, and η is all the bearings' running days divided by its dots.
+- A bearing's chance is the product of its chances against every cause. It's marked "replace" when
+  some cause shows wear, and that chance is below both the target and a new bearing's. So an old
+  bearing stays if a new one is likelier to seize than it is to wear out.
+- On the plot, a cause's dots and line share a color, and causes after the fifth are gray. A dot
+  that's in the very same place as another cause's is a ring around it. The dotted line of slope 1
+  crosses the first cause's line.
+- If all the failures together are too few for a fit, these options change nothing.
+
 ## Limits
-- One line is fitted to the whole file, so keep bearings of different kinds or duties in different
+- Each line is fitted to the whole file, so keep bearings of different kinds or duties in different
   files. Each row is a new bearing, whose life starts at zero.
+- The causes are taken to be independent, and each failure to have just the cause that's recorded.
+- Causes that have a constant risk and as many dots have the same line, so only the first one's color
+  shows on it.
+- The plot leaves room for names by Helvetica's or Arial's widths. Without `--by-cause`, a long
+  position that's mostly in capitals can run into its age.
 - A worn bearing stays unmarked when a new one's chance is no better, as when both are under 1%. If
   that leaves none marked, the advice says that the target is missed.
 - The 80% target doesn't weigh any costs, and wear is only stated once the 95% range shows it.
@@ -102,14 +141,20 @@ the dots is outside the range, a caution says to look for a bad batch or a secon
   take 0.01 for rounding. Each share is between 0 and 100%. This is for up to two million bearings.
 - There's a fit exactly when two bearings that ran have failed at different ages. Then each installed
   bearing gets just one chance, which is worked out from its own age, and the poorest comes first.
-- The line and the slope's range always come from the search for the likeliest line, over all the
-  lives. That the search finds it is only tested.
-- A bearing is marked "replace" exactly when the slope and the low end of its range are above 1, and
-  its chance is below both the target and a new bearing's.
-- The headline begins with "Wear" exactly when that slope and low end are above 1, and with "Early
-  failures" exactly when the slope and the high end are below 1. The advice begins with "Replace"
-  exactly when a bearing is marked, and so never without wear. It never says "No installed bearing is
-  due" while a bearing's chance is below the target.
+- By cause, there's a fit in just the same cases. Every failure that ran is then one dot, under exactly
+  one cause, and no bearing's chance is above its chance against any one cause.
+- With just one cause, with or without `--by-cause`, the ranks are those of all the failures together,
+  and the line and the slope's range come from the search for the likeliest line, over all the lives.
+  The chances and marks are worked out from those in the same way. That the search finds the line is
+  only tested.
+- A bearing is marked "replace" exactly when some line shows wear, which means that its slope and the
+  low end of its range are above 1, and the bearing's chance is below both the target and a new
+  bearing's, against all causes.
+- The headline begins with "Wear" exactly when some line shows wear. It's "Wear and early failures"
+  exactly when another's slope and high end are below 1 as well, and begins with "Early failures"
+  exactly when there's such a line and no wear. The advice begins with "Replace" exactly when a
+  bearing is marked, and so never without wear. It never says "No installed bearing is due" while a
+  bearing's chance is below the target.
 - A date that's read from `--today` is taken as today on that day and every later one, and is refused
   before then. The clock is only read at the start. That each rule is handed that date is only tested.
 
@@ -121,13 +166,17 @@ The proofs are about runs that finish, and don't rule out a crash.
 - The values of the slope, its range and the chances. The line is compared with lives drawn from known
   curves, and the slope through the dots with a textbook's example too. That Johnson's rule gives the
   right ranks is tested against a count of every possible order of failure.
-- That the line accounts for the failures: (age / η)^β, summed over all bearings, equals the number of
-  dots, to one part in a million.
+- That each line accounts for its failures: (age / η)^β, summed over all bearings, equals the number
+  of its dots, to one part in a million.
+- Which cause a reason is under, the causes' spelling and order, the constant risk, and that a chance
+  is the product of those against each cause. With several causes, each one's ranks and line are
+  compared with a study in which the other failures really were healthy.
 - The other cautions, the rest of the words, and the report, whose tables are compared with a plain
   count.
 - The plot. Tests read its dots, marks and lines back by the labels on its axes, to a quarter of a
-  pixel, and read its words, cautions and bars too. No test shows it in a browser.
+  pixel, and read its words, cautions, table and bars too. They check that no text overlaps or leaves
+  the page, with twelve causes and long names. No test shows it in a browser.
 - The options, the length of the next season, and saving the plot. That includes that `--today` gives
   the same report and plot on a later day.
 
-**Checked at run time:** that each chance is a number from 0 to 100%.
+**Checked at run time:** that each chance, against each cause, is a number from 0 to 100%.

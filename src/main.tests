@@ -1191,3 +1191,24 @@ test "--cause needs one = with text on both sides" with scenarios {
       == refusal(2, "--cause: expected REASON=NAME, but found \"{typed}\"")
   })
 }
+
+const mounting_example: [u8] = embed "../example/mounting.csv"
+const example_runs: [u8] = embed "../example/runs.csv"
+
+test "README.md's example has wear that one line misses" with scenarios {
+  with_records("", "", () => {
+    write_file("b.csv", mounting_example)
+    write_file("r.csv", example_runs)
+    expect run_command("b.csv r.csv").stdout.starts_with("No clear link between age and risk\n")
+
+    verdict = "Wear and early failures\nReplace 8 bearings whose"
+    apart = run_command("b.csv r.csv --by-cause").stdout
+    expect apart.starts_with(verdict) and apart.contains("fadiga rests on only 6 failures")
+
+    pooled = run_command("b.csv r.csv --cause lascamento=desgaste --cause fadiga=desgaste").stdout
+    expect pooled.starts_with(verdict) and pooled.contains("""
+      desgaste          30       4.72  3.47 to 6.20  535 days         861 days  wear
+      travamento        12       0.23  0.12 to 0.39   19 days  over 99999 days  early failures
+      """)
+  })
+}
