@@ -1,7 +1,12 @@
 # Notes
 
 ## Open questions for the owner
-None.
+- **Should the age limit overrule rule 4?** The ticket for `--max-age` marks every bearing that would
+  pass the limit. But SPEC.md and rule 4 forbid replacing a bearing for its age without wear, and the
+  ticket doesn't lift that, so the rule is kept. A bearing that would pass the limit is left unmarked
+  if there's no fit, if no line shows wear, or if a new one's chance is no better, as when both show
+  99%. Nothing in the report points it out. If the limit binds whatever the records show, rule 4 and
+  SPEC.md need an exception. Or a caution could count those bearings, without marking them.
 
 ## Rules that must always hold
 1. A day when the mill stood idle never counts toward a bearing's life, and a day when it ran counts
@@ -10,7 +15,8 @@ None.
    bearing that ran and failed is.
 3. Bearings that haven't failed still count in the ranks of those that did.
 4. We're never told to replace a bearing for its age unless the fit, or some cause's, shows risk
-   rising with age, and a new bearing would have a better chance against all causes.
+   rising with age, and a new bearing would have a better chance against all causes. That goes for
+   the age limit too.
 5. If there's a fit, every installed bearing is shown with just one chance, which allows for the days
    it has already run.
 6. A record that can't be understood is refused, with its line. It's never guessed at or skipped.
@@ -22,6 +28,8 @@ None.
 10. By cause, every failure that ran is one dot, under exactly one cause, and every cause counts: no
     bearing's chance is above its chance against any one cause.
 11. With just one cause, the ranks, chances and marks are the same as without `--by-cause`.
+12. The age limit never changes a rank, a line or a chance, and never takes a mark away.
+13. When we're told to replace some number of bearings, just that many are marked.
 
 ## Other rules
 - The days of installation and removal both count if the mill ran, so the day of a swap counts for
@@ -48,3 +56,8 @@ None.
   most dots, and then of their first dot in the file. One with no dot isn't shown.
 - In `--cause`, spaces around REASON and NAME are dropped, and two names that differ only in case or
   accents are the same name. A wrong `--cause` is refused even if there's no fit.
+- A bearing would pass the age limit if its age plus the next season's running days is more than the
+  limit. Where rule 4 allows, it's then marked "replace", even if its chance meets the target.
+- The advice only names the age limit if some bearing is marked for that alone. One that's also below
+  the target is counted as below the target.
+- With `--max-age`, the figures end with "Age limit", even if there's no fit.
