@@ -50,24 +50,24 @@ pub fn Fit.trend(self) -> Trend {
 
 // The chance that a bearing of this age lasts the season, which it only does if it escapes every
 // cause of failure. It's never 100, since nothing is certain.
-pub fn chance(fits: [Fit], age: Size, goal: Goal) -> Percent {
+pub fn chance(fits: [Fit], age: Size, season: SeasonDays) -> Percent {
   // Every cause counts: the chance is never above the chance against any one of them.
-  claim every fit in fits { F64(result) <= fit.line.chance(age, goal.season) * 100.0 }
+  claim every fit in fits { F64(result) <= fit.line.chance(age, season) * 100.0 }
 
   var product = 1.0
   for at, fit in fits {
     invariant 0.0 <= product <= 1.0
-    invariant every done in fits[..at] { product <= done.line.chance(age, goal.season) <= 1.0 }
+    invariant every done in fits[..at] { product <= done.line.chance(age, season) <= 1.0 }
 
-    against_one = fit.line.chance(age, goal.season)
+    against_one = fit.line.chance(age, season)
     if not (0.0 <= against_one <= 1.0) { panic("a chance is from 0 to 1") }
     product *= against_one
   }
 
   percent = (product * 100.0).floor().to_int(0, 100) else panic("so is their product")
   prove F64(percent) <= product * 100.0
-  prove every fit in fits { product * 100.0 <= fit.line.chance(age, goal.season) * 100.0 } by {
-    percents_keep_order(product, fit.line.chance(age, goal.season))
+  prove every fit in fits { product * 100.0 <= fit.line.chance(age, season) * 100.0 } by {
+    percents_keep_order(product, fit.line.chance(age, season))
   }
 
   min(percent, 99)
@@ -80,15 +80,15 @@ proof fn percents_keep_order(smaller: F64, larger: F64) {
 }
 
 pub fn forecast(fits: [Fit], life: Life, goal: Goal) -> Forecast {
-  claim result.life == life and result.chance == chance(fits, life.days, goal)
+  claim result.life == life and result.chance == chance(fits, life.days, goal.season)
   claim result.should_replace
     == (fits.any(fit => shows_wear(fit))
-      and result.chance < min(goal.target, chance(fits, 0, goal)))
+      and result.chance < min(goal.target, chance(fits, 0, goal.season)))
 
   // A bearing isn't thrown away if age does no harm, or if it's still new.
   claim if result.should_replace { fits.any(fit => shows_wear(fit)) and life.days > 0 }
 
-  percent = chance(fits, life.days, goal)
-  new_is_better = fits.any(fit => fit.trend() is :wear) and chance(fits, 0, goal) > percent
+  percent = chance(fits, life.days, goal.season)
+  new_is_better = fits.any(fit => fit.trend() is :wear) and chance(fits, 0, goal.season) > percent
   Forecast { life, chance: percent, should_replace: new_is_better and percent < goal.target }
 }

@@ -54,11 +54,13 @@ test "the points agree with the lives unless their slope is outside the range" {
 
 test "the chances against each cause are multiplied, and only then rounded" {
   fit = fit_with(1.0, 0.8, 1.2, 2000.0)
-  expect chance([fit], 0, goal) == 90            // exp(-0.1)
-  expect chance([fit, fit, fit], 0, goal) == 74  // exp(-0.3), where 90% three times over is 72%
+  expect chance([fit], 0, goal.season) == 90  // exp(-0.1)
+
+  // exp(-0.3), where 90% three times over is 72%
+  expect chance([fit, fit, fit], 0, goal.season) == 74
 
   remote = fit_with(900.0, 2.0, 9999.0)
-  expect chance([remote, remote], 0, goal) == 99
+  expect chance([remote, remote], 0, goal.season) == 99
 }
 
 test "a worn bearing stays while a new one's risk of failing early is greater" {

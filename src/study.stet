@@ -124,7 +124,7 @@ pub fn Study.shows(self, trend: Trend) -> Bool { @causes.any(cause => cause.fit.
 
 // The chance, against all causes, that a bearing of this age lasts the season.
 pub fn Study.chance(self, age: Size) -> Percent {
-  advice.chance(@causes.map(cause => cause.fit), age, @goal)
+  advice.chance(@causes.map(cause => cause.fit), age, @goal.season)
 }
 
 fn forecast_all(measured: [Life], fits: [Fit], goal: Goal) -> List<Forecast> {
@@ -137,10 +137,10 @@ fn forecast_all(measured: [Life], fits: [Fit], goal: Goal) -> List<Forecast> {
   claim every forecast in result {
     measured.has(forecast.life)
       and forecast.life.outcome is :running
-      and forecast.chance == advice.chance(fits, forecast.life.days, goal)
+      and forecast.chance == advice.chance(fits, forecast.life.days, goal.season)
       and forecast.should_replace
         == (fits.any(fit => shows_wear(fit))
-          and forecast.chance < min(goal.target, advice.chance(fits, 0, goal)))
+          and forecast.chance < min(goal.target, advice.chance(fits, 0, goal.season)))
   }
 
   claim every forecast in result {
