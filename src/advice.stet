@@ -15,9 +15,11 @@ pub type Percent = Int where 0 <= it <= 99
 
 pub type Target = Int where 1 <= it <= 99, "has to be from 1 to 99"
 pub type SeasonDays = Int where 1 <= it <= 366, "has to be from 1 to 366"
+pub type MaxAge = Int where 1 <= it <= 99_999, "has to be from 1 to 99999"
 
-// The shop wants each bearing to have at least `target` chances in 100 of lasting the season.
-pub data Goal { season: SeasonDays, target: Target }
+// The shop wants each bearing to have at least `target` chances in 100 of lasting the season, and
+// to be no older than `max_age` running days at the end of it.
+pub data Goal { season: SeasonDays, target: Target, max_age: MaxAge? = none }
 
 // What to expect of an installed bearing.
 pub data Forecast { life: Life, chance: Percent, should_replace: Bool }
@@ -79,16 +81,24 @@ proof fn percents_keep_order(smaller: F64, larger: F64) {
   claim smaller * 100.0 <= larger * 100.0
 }
 
+// A bearing of this age and chance is below the target, or would pass the age limit.
+pub spec fn misses_goal(age: Int, percent: Int, goal: Goal) -> Bool {
+  percent < goal.target or (goal.max_age is some(limit) and age + goal.season > limit)
+}
+
 pub fn forecast(fits: [Fit], life: Life, goal: Goal) -> Forecast {
   claim result.life == life and result.chance == chance(fits, life.days, goal.season)
   claim result.should_replace
     == (fits.any(fit => shows_wear(fit))
-      and result.chance < min(goal.target, chance(fits, 0, goal.season)))
+      and result.chance < chance(fits, 0, goal.season)
+      and misses_goal(life.days, result.chance, goal))
 
   // A bearing isn't thrown away if age does no harm, or if it's still new.
   claim if result.should_replace { fits.any(fit => shows_wear(fit)) and life.days > 0 }
 
   percent = chance(fits, life.days, goal.season)
   new_is_better = fits.any(fit => fit.trend() is :wear) and chance(fits, 0, goal.season) > percent
-  Forecast { life, chance: percent, should_replace: new_is_better and percent < goal.target }
+  would_pass_limit = goal.max_age is some(limit) and life.days + goal.season > limit
+  should_replace = new_is_better and (percent < goal.target or would_pass_limit)
+  Forecast { life, chance: percent, should_replace }
 }

@@ -71,3 +71,28 @@ test "a worn bearing stays while a new one's risk of failing early is greater" {
   expect advise_against(fits, 600) == (70, false)  // exp(-0.28 - 0.0628)
   expect advise_against(fits, 1300) == (54, true)  // exp(-0.56 - 0.0385)
 }
+
+fn advise_with_limit(fits: [Fit], age: Size, max_age: MaxAge) -> (Percent, Bool) {
+  found = forecast(fits, life(age, :running), Goal { ..goal, max_age })
+  (found.chance, found.should_replace)
+}
+
+test "a bearing that would pass the age limit is replaced, but not one that would just reach it" {
+  fit = fit_with(2.0, 1.5, 2.5)
+  expect advise_with_limit([fit], 300, 499) == (85, true)  // exp(-0.16)
+  expect advise_with_limit([fit], 300, 500) == (85, false)
+  expect advise_with_limit([fit], 458, 99_999) == (79, true)
+}
+
+test "without wear, the age limit replaces no bearing" {
+  fit = each(fit_with(0.5, 0.3, 0.8), fit_with(1.0, 0.8, 1.2), fit_with(3.0, 0.9, 6.0))
+  age = each(0, 300, 1000)
+  expect advise_with_limit([fit], age, 1) == (advise(fit, age).0, false)
+}
+
+test "the age limit doesn't replace a bearing with one whose chance is no better" {
+  (worn, early) = (fit_with(2.0, 1.5, 2.5), fit_with(0.3, 0.2, 0.5, 2000.0))
+  expect advise_with_limit([worn], 0, 1) == (96, false)
+  expect advise_with_limit([worn, early], 600, 1) == (70, false)               // A new one has 58%.
+  expect advise_with_limit([fit_with(9.0, 5.0, 12.0)], 300, 1) == (99, false)  // A new one has 99%.
+}

@@ -1,6 +1,6 @@
 // Builds values for the other tests.
 import random
-import ./advice { Goal }
+import ./advice { Goal, MaxAge }
 import ./bearings { Bearing, Removal }
 import ./calendar { Calendar, Run }
 import ./causes { Names }
@@ -30,6 +30,13 @@ pub fn failure(days: Size, reason: Str) -> Life {
 pub fn study_of(lives: [Life], names: Names? = none) -> Study {
   mill = Calendar([Run { first: 1, last: last_day }])
   Study(lives.map(each => each.bearing), mill, Goal { season: 200, target: 80 }, last_day, names)
+}
+
+// The same records, studied with an age limit.
+pub fn with_limit(study: Study, max_age: MaxAge) -> Study {
+  names: Names? = if study.is_by_cause() { Names() } else { none }
+  goal = Goal { ..study.goal, max_age }
+  Study(study.lives.map(each => each.bearing), study.mill, goal, study.today, names)
 }
 
 pub type Age = Int where 0 <= it <= 3000

@@ -1,5 +1,5 @@
 // Takes the records through every step, to all that the report and the plot show.
-import ./advice { Fit, Forecast, Goal, Percent, SeasonDays, Trend, shows_wear }
+import ./advice { Fit, Forecast, Goal, Percent, SeasonDays, Trend, misses_goal, shows_wear }
 import ./bearings { Bearing }
 import ./calendar { Calendar, Day }
 import ./causes { Cause, Names }
@@ -88,7 +88,9 @@ pub fn Study.new(
       and result.causes.size > 0
       and forecast.chance == result.chance(forecast.life.days)
       and forecast.should_replace
-        == (result.shows(:wear) and forecast.chance < min(goal.target, result.chance(0)))
+        == (result.shows(:wear)
+          and forecast.chance < result.chance(0)
+          and misses_goal(forecast.life.days, forecast.chance, goal))
   }
 
   // No bearing's chance is above its chance against any one cause.
@@ -140,7 +142,8 @@ fn forecast_all(measured: [Life], fits: [Fit], goal: Goal) -> List<Forecast> {
       and forecast.chance == advice.chance(fits, forecast.life.days, goal.season)
       and forecast.should_replace
         == (fits.any(fit => shows_wear(fit))
-          and forecast.chance < min(goal.target, advice.chance(fits, 0, goal.season)))
+          and forecast.chance < advice.chance(fits, 0, goal.season)
+          and misses_goal(forecast.life.days, forecast.chance, goal))
   }
 
   claim every forecast in result {

@@ -2,7 +2,7 @@ import ./advice { Trend }
 import ./bearings { Removal }
 import ./calendar { Run }
 import ./lives { Outcome }
-import ./samples { Kind, life }
+import ./samples { Ending, Kind, life }
 
 type Age = Int where 0 <= it <= 400
 type Pause = Int where 0 <= it <= 500
@@ -89,4 +89,27 @@ fn delayed(bearing: Bearing, at: Int, pause: Int) -> Bearing {
       Removal { ..removal, day: removal.day + if removal.day > at { pause } else { 0 } }
     }),
   }
+}
+
+type Limit = Int where 1 <= it <= 1300
+
+test "the age limit only adds marks, in each kind of study" (limit: Limit) {
+  check_limit(samples.study_like(each(:wear, :early_failures, :unclear, :no_fit)), limit)
+}
+
+test "the age limit only adds marks, whatever the causes" (
+  drawn: List<(samples.Age, Ending)>,
+  limit: Limit,
+) {
+  check_limit(samples.by_cause(samples.worn_and_seized() + samples.lives_of(drawn)), limit)
+}
+
+fn check_limit(plain: Study, limit: Limit) {
+  limited = samples.with_limit(plain, limit)
+  expect limited.points == plain.points and limited.causes == plain.causes
+  expect limited.forecasts == plain.forecasts.map(forecast => {
+    is_too_old = forecast.life.days > limit - plain.goal.season
+    may_replace = plain.shows(:wear) and plain.chance(0) > forecast.chance
+    Forecast { ..forecast, should_replace: forecast.should_replace or (is_too_old and may_replace) }
+  })
 }

@@ -61,6 +61,17 @@ pub fn recommendation(study: Study) -> Text {
 
 fn replacements(study: Study) -> Text {
   count = study.forecasts.count(forecast => forecast.should_replace)
+  for_limit = study.forecasts.count(forecast => {
+    forecast.should_replace and forecast.chance >= study.goal.target
+  })
+
+  if study.goal.max_age is some(limit) and for_limit > 0 {
+    reason = "that would pass {counted(limit, "day")}"
+    if for_limit == count { return "Replace {counted(count, "bearing")} {reason}." }
+    return "Replace {counted(count, "bearing")}: {count - for_limit} below the"
+      + " {study.goal.target}% target, and {for_limit} more {reason}."
+  }
+
   if count > 0 {
     return "Replace {counted(count, "bearing")} whose chance of lasting the next season"
       + " is below {study.goal.target}%."

@@ -87,3 +87,24 @@ test "under wear and early failures, mounting is mentioned even if no bearing is
     == "No installed bearing is due for replacement before the next season."
       + " Also look at mounting, alignment and lubrication."
 }
+
+// Under these failures, a bearing meets the target at 320 days, and is below it at 450.
+fn advice_with_limit(ages: [Size], max_age: advice.MaxAge) -> Text {
+  worn = [500, 550, 600, 650, 700].map(days => life(days, :failed))
+  recommendation(samples.with_limit(study_of(worn + ages.map(age => life(age, :running))), max_age))
+}
+
+test "the advice counts the bearings that are only marked for the age limit" {
+  expect advice_with_limit([10, 300, 320, 450], 499)
+    == "Replace 3 bearings: 1 below the 80% target, and 2 more that would pass 499 days."
+  expect advice_with_limit([10, 300, 320], 499) == "Replace 2 bearings that would pass 499 days."
+  expect advice_with_limit([10, 300, 320], 500) == "Replace 1 bearing that would pass 500 days."
+  expect advice_with_limit([0, 300], 1) == "Replace 1 bearing that would pass 1 day."
+}
+
+test "the advice doesn't name an age limit that adds no mark" {
+  expect advice_with_limit([300, 450], each(500, 99_999))
+    == "Replace 1 bearing whose chance of lasting the next season is below 80%."
+  expect advice_with_limit([300], 500)
+    == "No installed bearing is due for replacement before the next season."
+}
