@@ -3,7 +3,7 @@ import cli
 import io
 import system
 import time
-import ./advice { Goal, SeasonDays, Target }
+import ./advice { Goal, MaxAge, SeasonDays, Target }
 import ./bearings
 import ./calendar { Day }
 import ./causes { Names }
@@ -21,6 +21,7 @@ data Options {
   out: cli.File?,        // save the plot here, as SVG
   season: SeasonDays?,   // running days in the next season, if it won't be like the last year
   target: Target = 80,   // under wear, replace a bearing whose chance is below this
+  max_age: MaxAge?,      // under wear, also replace a bearing that would pass this age next season
   failures: List<Text>,  // a reason for removal that means the bearing had failed
   healthy: List<Text>,   // a reason for removal that means it hadn't
   by_cause: Bool,        // fit a line to each cause of failure apart
@@ -34,6 +35,7 @@ Options is cli.Cli {
   out as "-o --out FILE",
   season as "--season DAYS",
   target as "--target PERCENT",
+  max_age as "--max-age DAYS",
   failures as "--failure REASON",
   healthy as "--healthy REASON",
   causes as "--cause REASON=NAME",
@@ -118,7 +120,8 @@ fn run(options: Options, real_today: Day) {
   today = choose_today(options.today, real_today)
   records = load(options.bearings, bytes => bearings.read(bytes, reasons, today))
   mill = load(options.runs, bytes => runs.read(bytes, today))
-  goal = Goal { season: options.season else usual_season(mill), target: options.target }
+  season = options.season else usual_season(mill)
+  goal = Goal { season, target: options.target, max_age: options.max_age }
   study = Study(records, mill, goal, today, names)
   if options.out is some(out) { save_plot(study, out, options) }
   io.with_stdout(add => add(report.text(study))) catch e {

@@ -95,7 +95,6 @@ pub fn figures(study: Study) -> List<(Text, Text)> {
     ("Last running day", date(study.mill.last)),
   ]
 
-  if study.causes.is_empty() { return found }
   if study.single_fit() is some(fit) {
     found += [
       ("Slope (β)", slope(fit.line.slope)),
@@ -105,10 +104,15 @@ pub fn figures(study: Study) -> List<(Text, Text)> {
     ]
   }
 
-  found + [
-    ("Next season", counted(study.goal.season, "day")),
-    ("A new bearing's chance", chance(study.chance(0))),
-  ]
+  if not study.causes.is_empty() {
+    found += [
+      ("Next season", counted(study.goal.season, "day")),
+      ("A new bearing's chance", chance(study.chance(0))),
+    ]
+  }
+
+  if study.goal.max_age is some(limit) { found.push(("Age limit", counted(limit, "day"))) }
+  found
 }
 
 // A row of headings, and then a row for each cause.
