@@ -27,6 +27,13 @@ test "by cause, the rows go by every cause, and show the target if any shows wea
   check_rows(samples.by_cause(samples.worn_and_seized()))
 }
 
+type Limit = Int where 1 <= it <= 1300
+
+test "the rows are true for any age limit" (limit: Limit) {
+  check_rows(samples.with_limit(samples.study_like(each(:wear, :early_failures)), limit))
+  check_rows(samples.with_limit(samples.by_cause(samples.worn_and_seized()), limit))
+}
+
 test "the heading gives the season, and the target only under wear" {
   start = "Each installed bearing's chance of lasting another season of 200 running days"
   expect heading(samples.study_like(:wear)) == "{start} (the mark is the 80% target)"
@@ -69,7 +76,8 @@ fn check_row(row: [Shape], life: Life, study: Study) {
     cause.fit.line.slope > 1.0 and cause.fit.slopes is some(slopes) and slopes.low > 1.0
   })
 
-  is_due = is_wear and chance < study.goal.target and chance < when_new
+  is_too_old = study.goal.max_age is some(limit) and limit - life.days < study.goal.season
+  is_due = is_wear and (chance < study.goal.target or is_too_old) and chance < when_new
 
   var words: List<Text> = [life.bearing.position, counted(life.days, "day"), wording.chance(chance)]
   if is_due { words.push("replace") }

@@ -1509,3 +1509,22 @@ test "--max-age has to be a whole number" with scenarios {
     expect refused.exit_code == 2 and refused.stdout == "" and refused.stderr.contains("--max-age")
   })
 }
+
+type Limit = Int where 1 <= it <= 1200
+
+test "the report and the plot mark just as many bearings as we're told to replace" (
+  limit: Limit,
+  season: SeasonDays,
+  target: Target,
+) with scenarios {
+  (shop, more) = each((ten_positions, ""), (worn_and_seized, " --by-cause"))
+  with_records(shop, four_seasons, () => {
+    options = "--max-age {limit} --season {season} --target {target}{more}"
+    report = run_command("b.csv r.csv -o p.svg {options}").stdout
+    plot = read_file("p.svg") else ""
+    advice = report.lines()[1]
+    told = advice.strip_prefix("Replace ").map(rest => rest.cut(' ').0) else "0"
+    expect told == "{report.count("  replace\n")}" and told == "{plot.count(">replace<")}"
+    expect plot.contains(">{advice}<".replace("'", "&#39;")) and plot.contains(">Age limit<")
+  })
+}

@@ -94,6 +94,25 @@ test "any causes have all their words on the page" (drawn: List<(Age, Ending)>) 
   check_page(samples.by_cause(samples.lives_of(drawn)))
 }
 
+test "with an age limit, each kind of study has all its words on the page" {
+  limit = each(1, 400, 99_999)
+  check_page(samples.with_limit(samples.study_like(each(Kind.all)), limit))
+  check_page(samples.with_limit(samples.with_causes(samples.twelve_causes), limit))
+}
+
+test "the longest advice fits the page, even for millions of bearings" {
+  study = samples.with_limit(samples.by_cause(samples.worn_and_seized()), 300)
+  check_page(study)
+
+  picture = Picture(draw(study))
+  [lead] = picture.find("text", "lead") else panic("the advice is one line")
+  expect lead.words.contains(" more that would pass 300 days. Also look at mounting")
+
+  // Each number is given seven digits, which are all as wide as each other.
+  words = lead.words.words().map(word => if word.to_int() is none { word } else { "9999999" })
+  expect Shape { ..lead, words: words.join(" ") }.extent().right <= picture.shapes[0].x2
+}
+
 test "twelve long names neither overlap nor are cut off" {
   word = each("montagem incorreta ", "LUBRIFICAÇÃO ", "W", "m@%", "il.", "摩耗")
   length = each(3, 30)

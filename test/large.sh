@@ -31,3 +31,9 @@ awk -F, -v OFS=, '
 [ "$(grep -c "<circle class='failure" plot.svg)" = 100000 ]
 [ "$(grep -c "class='track'" plot.svg)" = 100000 ]
 [ "$(tail -n 1 plot.svg)" = '</svg>' ]
+
+# With an age limit, just as many bearings are marked as the advice says.
+"$PROGRAM" bearings.csv runs.csv --target 90 --max-age 1500 -o plot.svg > report
+told=$(sed -n 's/^Replace \([0-9]*\) bearings: .* more that would pass 1500 days\.$/\1/p' report)
+[ "$(grep -c ' replace$' report)" = "$told" ]
+[ "$(grep -c '>replace<' plot.svg)" = "$told" ]
