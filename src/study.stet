@@ -116,6 +116,29 @@ pub fn Study.new(
   Study { goal, mill, today, lives: measured, points, causes: fitted, forecasts }
 }
 
+// The age limit never changes a rank, a line or a chance, and never takes a mark away.
+pub proof fn limit_only_adds_marks(
+  records: [Bearing],
+  mill: Calendar,
+  goal: Goal,
+  today: Day,
+  names: Names?,
+) {
+  claim if Study(records, mill, Goal { ..goal, max_age: none }, today, names) returns plain {
+    if Study(records, mill, goal, today, names) returns limited {
+      identical(limited.points, plain.points)
+        and identical(limited.causes, plain.causes)
+        and every before in plain.forecasts {
+          every after in limited.forecasts {
+            if after.life == before.life {
+              after.chance == before.chance and if before.should_replace { after.should_replace }
+            }
+          }
+        }
+    }
+  }
+}
+
 // The one fit to all the failures, unless they were sorted into causes.
 pub fn Study.single_fit(self) -> Fit? { @causes.first_where(cause => cause.name is none)?.fit }
 

@@ -38,6 +38,13 @@ pub fn headline(study: Study) -> Str {
 pub fn recommendation(study: Study) -> Text {
   claim result.starts_with("Replace") == study.forecasts.any(forecast => forecast.should_replace)
 
+  // When the shop is told to replace some number of bearings, just that many are marked.
+  claim if result.starts_with("Replace") {
+    result.starts_with(
+      "Replace {study.forecasts.count(forecast => forecast.should_replace)} bearing"
+    )
+  }
+
   // The shop is never told to throw away bearings that age does no harm.
   claim if result.starts_with("Replace") { shows_wear(study) }
 
