@@ -18,6 +18,7 @@ records are made up, and its report begins:
 | `-o FILE` | Saves the plot as SVG. |
 | `--season DAYS` | The running days in the next season. By default, as many as in the record's last 365 days. |
 | `--target PERCENT` | Under wear, a bearing with less chance than this is marked "replace". It's 80 by default. |
+| `--max-age DAYS` | The shop's age limit, from 1 to 99999 running days. Under wear, a bearing that would pass it in the next season is marked "replace" too. |
 | `--failure REASON`, `--healthy REASON` | Says what one of the shop's reasons for removal means. Each can be repeated. |
 | `--by-cause` | Fits a line to each cause of failure apart. |
 | `--cause REASON=NAME` | Puts a reason that means failure under the cause NAME, and implies `--by-cause`. It can be repeated, but can't give one reason two names. NAME may be another reason, but isn't looked up again. |
@@ -93,12 +94,27 @@ on only 6 failures. A line with few failures has a wide range, and may not show 
 - A cause without dots at two different ages gets a constant risk, and is "too few to tell". Its slope
   is 1, and η is all the bearings' running days divided by its dots.
 - A bearing's chance is the product of its chances against every cause. It's marked "replace" when
-  some cause shows wear, and that chance is below both the target and a new bearing's. So an old
-  bearing stays if a new one is likelier to seize than it is to wear out.
+  some cause shows wear, that chance is below a new bearing's, and it misses the target or would pass
+  the age limit. So an old bearing stays if a new one is likelier to seize than it is to wear out.
 - On the plot, a cause's dots and line share a color, and causes after the fifth are gray. A dot
   that's in the very same place as another cause's is a ring around it. The dotted line of slope 1
   crosses the first cause's line.
 - If all the failures together are too few for a fit, these options change nothing.
+
+## An age limit
+A bearing would pass the limit if its age plus the next season's running days is more than DAYS.
+Reaching it exactly isn't passing it. The figures end with "Age limit", and the advice counts the
+bearings that are marked only for the limit:
+
+    tmp/main example/bearings.csv example/runs.csv --max-age 600
+
+    Wear: risk rises with age
+    Replace 14 bearings: 10 below the 80% target, and 4 more that would pass 600 days.
+
+**The limit doesn't mark every bearing that would pass it.** A bearing is never replaced for its age
+unless some line shows wear and a new bearing's chance is better, in the whole percents that are shown.
+So the limit marks nothing without a fit or without wear, nor a bearing at 99% when a new one has 99%
+too. The report doesn't point those bearings out, so if the limit binds regardless, check their ages.
 
 ## Limits
 - Each line is fitted to the whole file, so keep bearings of different kinds or duties in different
@@ -148,8 +164,11 @@ on only 6 failures. A line with few failures has a wide range, and may not show 
   The chances and marks are worked out from those in the same way. That the search finds the line is
   only tested.
 - A bearing is marked "replace" exactly when some line shows wear, which means that its slope and the
-  low end of its range are above 1, and the bearing's chance is below both the target and a new
-  bearing's, against all causes.
+  low end of its range are above 1, the bearing's chance is below a new bearing's, against all causes,
+  and either that chance is below the target or the bearing would pass the age limit.
+- The age limit never changes a rank, a line or a chance, and never takes a mark away.
+- When the advice says to replace some number of bearings, just that many are marked. How it splits
+  them between the target and the limit, and that each mark is shown, are only tested.
 - The headline begins with "Wear" exactly when some line shows wear. It's "Wear and early failures"
   exactly when another's slope and high end are below 1 as well, and begins with "Early failures"
   exactly when there's such a line and no wear. The advice begins with "Replace" exactly when a

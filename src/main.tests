@@ -1192,6 +1192,7 @@ test "--cause needs one = with text on both sides" with scenarios {
   })
 }
 
+const bearings_example: [u8] = embed "../example/bearings.csv"
 const mounting_example: [u8] = embed "../example/mounting.csv"
 const example_runs: [u8] = embed "../example/runs.csv"
 
@@ -1526,5 +1527,14 @@ test "the report and the plot mark just as many bearings as we're told to replac
     told = advice.strip_prefix("Replace ").map(rest => rest.cut(' ').0) else "0"
     expect told == "{report.count("  replace\n")}" and told == "{plot.count(">replace<")}"
     expect plot.contains(">{advice}<".replace("'", "&#39;")) and plot.contains(">Age limit<")
+  })
+}
+
+test "README.md's example of an age limit" with scenarios {
+  with_records("", "", () => {
+    write_file("b.csv", bearings_example)
+    write_file("r.csv", example_runs)
+    expect run_command("b.csv r.csv --max-age 600").stdout.lines()[1]
+      == "Replace 14 bearings: 10 below the 80% target, and 4 more that would pass 600 days."
   })
 }
