@@ -140,44 +140,48 @@ too. The report doesn't point those bearings out, so if the limit binds regardle
 - The output is in English.
 
 ## How sure it is
-**Proved,** from the rows of the two files to the results that are handed to the report and plot:
+The proofs begin once a file is split into rows, and end before anything is printed or drawn. They
+don't rule out a crash. They take on trust that each date, reason and option was read correctly, and
+that the lines and chances have the right values. Those are only tested.
+
+**Proved, about the records:**
 - If a file is accepted, each of its rows has become one bearing or one run, with no date after
   today. A bearing is only taken to be installed if its row has no removal date and no reason.
 - No accepted run is longer than 365 days.
-- If two runs overlap, the first caution says so, and the day that's found for it is the earliest on
-  which an overlap begins. Its date as printed, and that it's shown in the report and plot, are only
-  tested.
+- If two runs overlap, the first caution says so. The earliest day of an overlap is found, but that
+  the caution gives that day is only tested.
 - A life is the number of days in the bearing's stay that are in a listed run. Idle days add nothing,
   and a day that's listed twice counts once.
-- The points are the bearings that ran and failed. None is missing, and no bearing that's still
-  running or was removed healthy is among them.
-- Each rank follows Johnson's rule, and each share Benard's. A bearing that hasn't failed counts as
-  at risk at every failure up to and including its own age.
-- Each rank is at least 1 above the last, and none is above the number of bearings that ran, give or
-  take 0.01 for rounding. Each share is between 0 and 100%. This is for up to two million bearings.
-- There's a fit exactly when two bearings that ran have failed at different ages. Then each installed
-  bearing gets just one chance, which is worked out from its own age, and the poorest comes first.
-- By cause, there's a fit in just the same cases. Every failure that ran is then one dot, under exactly
-  one cause, and no bearing's chance is above its chance against any one cause.
-- With just one cause, with or without `--by-cause`, the ranks are those of all the failures together,
-  and the line and the slope's range come from the search for the likeliest line, over all the lives.
-  The chances and marks are worked out from those in the same way. That the search finds the line is
-  only tested.
-- A bearing is marked "replace" exactly when some line shows wear, which means that its slope and the
-  low end of its range are above 1, the bearing's chance is below a new bearing's, against all causes,
-  and either that chance is below the target or the bearing would pass the age limit.
-- The age limit never changes a rank, a line or a chance, and never takes a mark away.
-- When the advice says to replace some number of bearings, just that many are marked. How it splits
-  them between the target and the limit, and that each mark is shown, are only tested.
-- The headline begins with "Wear" exactly when some line shows wear. It's "Wear and early failures"
-  exactly when another's slope and high end are below 1 as well, and begins with "Early failures"
-  exactly when there's such a line and no wear. The advice begins with "Replace" exactly when a
-  bearing is marked, and so never without wear. It never says "No installed bearing is due" while a
-  bearing's chance is below the target.
-- A date that's read from `--today` is taken as today on that day and every later one, and is refused
-  before then. The clock is only read at the start. That each rule is handed that date is only tested.
+- A `--today` date means the same whenever the command is run, and is refused if it's in the future.
+  The clock is only read at the start.
 
-The proofs are about runs that finish, and don't rule out a crash.
+**Proved, about the dots and lines:**
+- Every bearing that ran and failed is one dot. With `--by-cause` and a fit, it's under exactly one
+  cause. A bearing that's still running or was removed healthy is never a dot.
+- There's a fit exactly when two bearings that ran have failed at different ages, with or without
+  `--by-cause`.
+- With one line, each dot's rank follows Johnson's rule, and its share failed follows Benard's. A
+  bearing that hasn't failed counts in the rank of every failure up to and including its own age. With
+  several causes, the ranks are only tested.
+- Those ranks rise by at least 1 each, and never pass the number of bearings that ran, give or take
+  0.01. Each share is between 0 and 100%. This is for up to two million bearings.
+- If there's just one cause, `--by-cause` changes no rank, line, chance or mark.
+
+**Proved, about the chances and advice:**
+- If there's a fit, each installed bearing gets just one chance, the one for its own age. The poorest
+  comes first.
+- No bearing's chance is above its chance against any one cause.
+- A bearing is marked "replace" exactly when all three of these hold:
+  - Some line shows wear: its slope and the low end of its range are above 1.
+  - The bearing's chance is below a new bearing's, in the whole percents that are shown.
+  - Its chance is below the target, or it would pass the age limit.
+- The age limit never changes a rank, a line or a chance, and never takes a mark away.
+- The advice begins with "Replace" exactly when a bearing is marked, and its first number is how many
+  are. How it splits them between the target and the limit is only tested.
+- The advice never says "No installed bearing is due" while a chance is below the target. But it can
+  say so while a bearing would pass the age limit.
+- The headline names wear exactly when some line shows it, and likewise early failures. A line shows
+  those when its slope and the high end of its range are below 1.
 
 **Only tested:**
 - Splitting a file into rows, that each bearing and run has the dates that its row gives, what each
@@ -195,7 +199,7 @@ The proofs are about runs that finish, and don't rule out a crash.
 - The plot. Tests read its dots, marks and lines back by the labels on its axes, to a quarter of a
   pixel, and read its words, cautions, table and bars too. They check that no text overlaps or leaves
   the page, with twelve causes and long names. No test shows it in a browser.
-- The options, the length of the next season, and saving the plot. That includes that `--today` gives
-  the same report and plot on a later day.
+- The options, the length of the next season, and saving the plot. That includes that every rule goes
+  by `--today`, so that it gives the same report and plot on a later day.
 
 **Checked at run time:** that each chance, against each cause, is a number from 0 to 100%.
