@@ -377,6 +377,7 @@ test "a run that's typed into the wrong year is noticed" with scenarios {
     Replace 1 bearing whose chance of lasting the next season is below 80%.
     Caution: Two runs overlap from 2025-07-05. Check their dates.
     Caution: The line rests on only 5 failures, so the chances are rough.
+    Caution: Failures dated over 7 days after the mill last ran: 2 of 5, first on line 8. Late dates can look like wear, or a run may be missing.
 
     Failed                  5
     Removed healthy         0
@@ -1536,5 +1537,150 @@ test "README.md's example of an age limit" with scenarios {
     write_file("r.csv", example_runs)
     expect run_command("b.csv r.csv --max-age 600").stdout.lines()[1]
       == "Replace 14 bearings: 10 below the 80% target, and 4 more that would pass 600 days."
+  })
+}
+
+// A came out just 7 days after a run, and C's first bearing never ran, so neither counts.
+test "failures that are dated in the off-season are counted" with scenarios {
+  shop = """
+    position,installed,removed,reason
+    A,2023-03-01,2024-12-07,wear
+    A,2024-12-07,,
+    B,2023-03-01,2025-02-10,preventive
+    B,2025-02-10,,
+    C,2023-01-10,2023-03-01,broken
+    C,2023-03-01,2026-12-08,wear
+    C,2026-12-08,,
+    D,2023-03-01,2026-01-20,wear
+    D,2026-01-20,,
+    E,2023-03-01,2026-07-01,wear
+    E,2026-07-01,,
+    F,2023-03-01,,
+
+    """
+
+  expected = """
+    Wear: risk rises with age
+    Replace 3 bearings whose chance of lasting the next season is below 80%.
+    Caution: 1 bearing failed with no running days, and can't be plotted.
+    Caution: The line rests on only 4 failures, so the chances are rough.
+    Caution: Failures dated over 7 days after the mill last ran: 2 of 4, first on line 7. Late dates can look like wear, or a run may be missing.
+
+    Failed                  5
+    Removed healthy         1
+    Still installed         6
+    Last running day        2026-11-30
+    Slope (β)               4.14
+    95% range of the slope  1.55 to 8.51
+    10% fail by (B10)       463 days
+    63.2% fail by (η)       797 days
+    Next season             214 days
+    A new bearing's chance  99%
+
+    Chance of lasting the next season
+    Position  Days  Chance
+    F          856     12%  replace
+    A          428     71%  replace
+    B          428     71%  replace
+    D          214     93%
+    E          153     96%
+    C            0     99%
+
+    Failures, as plotted
+    Position  Days  Adjusted rank  Failed by then
+    A          428           1.22            8.9%
+    D          642           3.18           27.7%
+    E          704           5.13           46.5%
+    C          856           7.09           65.3%
+
+    Service lives, in running days
+    Position  Installed   Removed     Outcome               Days
+    C         2023-01-10  2023-03-01  failed (broken)          0
+    C         2026-12-08              still running            0
+    E         2026-07-01              still running          153
+    D         2026-01-20              still running          214
+    A         2023-03-01  2024-12-07  failed (wear)          428
+    A         2024-12-07              still running          428
+    B         2023-03-01  2025-02-10  healthy (preventive)   428
+    B         2025-02-10              still running          428
+    D         2023-03-01  2026-01-20  failed (wear)          642
+    E         2023-03-01  2026-07-01  failed (wear)          704
+    C         2023-03-01  2026-12-08  failed (wear)          856
+    F         2023-03-01              still running          856
+
+    """
+
+  with_records(shop, four_seasons, () => {
+    expect run_command("b.csv r.csv --today 2027-01-05") == CommandResult { stdout: expected }
+  })
+}
+
+test "failures in a run that was left out are counted too" with scenarios {
+  mill = four_seasons.replace("2026-05-01,", "2026-05-01,2026-05-20\n2026-10-10,")
+  expected = """
+    Wear: risk rises with age
+    Replace 1 bearing whose chance of lasting the next season is below 80%.
+    Caution: The line rests on only 6 failures, so the chances are rough.
+    Caution: Failures dated over 7 days after the mill last ran: 2 of 6, first on line 2. Late dates can look like wear, or a run may be missing.
+
+    Failed                  6
+    Removed healthy         3
+    Still installed         10
+    Last running day        2026-11-30
+    Slope (β)               11.02
+    95% range of the slope  4.99 to 20.35
+    10% fail by (B10)       546 days
+    63.2% fail by (η)       669 days
+    Next season             72 days
+    A new bearing's chance  99%
+
+    Chance of lasting the next season
+    Position  Days  Chance
+    Carrier    714      2%  replace
+    Gearbox    484     90%
+    Roll 2     278     99%
+    Roll 3     228     99%
+    Roll 4     196     99%
+    Pump       127     99%
+    Knife       60     99%
+    Shredder    52     99%
+    Roll 1      52     99%
+    Fan         45     99%
+
+    Failures, as plotted
+    Position  Days  Adjusted rank  Failed by then
+    Roll 4     519           2.50           11.3%
+    Pump       588           5.00           24.2%
+    Knife      655           7.50           37.1%
+    Shredder   662          10.00           50.0%
+    Roll 1     662          12.50           62.9%
+    Fan        670          15.00           75.8%
+
+    Service lives, in running days
+    Position  Installed   Removed     Outcome               Days
+    Fan       2026-10-17              still running           45
+    Shredder  2026-08-27              still running           52
+    Roll 1    2026-06-30              still running           52
+    Knife     2026-05-13              still running           60
+    Pump      2025-10-07              still running          127
+    Roll 4    2025-07-30              still running          196
+    Roll 3    2025-06-28              still running          228
+    Gearbox   2023-03-01  2024-05-17  healthy (preventive)   231
+    Roll 2    2025-05-09              still running          278
+    Roll 2    2023-03-01  2025-05-09  healthy (preventive)   437
+    Gearbox   2024-05-17              still running          484
+    Roll 3    2023-03-01  2025-06-28  healthy (preventive)   487
+    Roll 4    2023-03-01  2025-07-30  failed (wear)          519
+    Pump      2023-03-01  2025-10-07  failed (wear)          588
+    Knife     2023-03-01  2026-05-13  failed (wear)          655
+    Shredder  2023-03-01  2026-08-27  failed (wear)          662
+    Roll 1    2023-03-01  2026-06-30  failed (wear)          662
+    Fan       2023-03-01  2026-10-17  failed (wear)          670
+    Carrier   2023-03-01              still running          714
+
+    """
+
+  with_records(ten_positions, mill, () => {
+    expect run_command("b.csv r.csv --today 2027-01-05") == CommandResult { stdout: expected }
   })
 }
