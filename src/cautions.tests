@@ -1,6 +1,8 @@
+import random
 import ./advice { Goal }
 import ./bearings { Bearing }
 import ./calendar { Calendar, Run }
+import ./lives { Outcome }
 import ./reasons { Reasons }
 import ./samples { life, study_of }
 import ./sheet
@@ -112,4 +114,81 @@ test "a row that's typed twice is refused or mentioned" (
   }
 
   expect found.any(caution => caution.starts_with("Line {rows.size + 1} repeats an earlier row"))
+}
+
+// The tests below draw a shop's records, and work out its cautions by counting day by day.
+type Days = Int where 0 <= it <= 12
+type Start = Int where 0 <= it <= 50
+type Runs = List<(Start, Days)> where 1 <= it.size <= 4
+type Place = fan | pump | knife
+
+// For each bearing, the days that its position waited for it, and the days that it stayed.
+type History = List<(Place, Days, Days, Outcome)> where 1 <= it.size <= 12
+
+// An installed bearing's stay ends today.
+data Record { position: Text, installed: Int, ends: Int, outcome: Outcome }
+
+const drawn_today = 300
+
+// The rows come in any order, and spell a position in either case.
+fn records_of(history: History, seed: u8) -> List<Record> {
+  var rng = random.new(seed), records = List<Record>(), free_from = Map<Place, Int>()
+  for (place, wait, stay, outcome) in history {
+    edit free = free_from.get_or_insert(place, 0)
+    if free == drawn_today { continue }
+    installed = free + wait
+    free = if outcome is :running { drawn_today } else { installed + stay }
+    position: Text = if rng.below(2) == 0 { place.name } else { place.name.upper_ascii() }
+    records.push(Record { position, installed, ends: free, outcome })
+  }
+
+  rng.shuffle(edit records)
+  records
+}
+
+fn study_from(records: [Record], runs: Runs) -> Study {
+  var text = "position,installed,removed,reason\n"
+  for record in records {
+    removal: Text = match record.outcome {
+      :failed => "{date(record.ends)},wear"
+      :removed_healthy => "{date(record.ends)},overhaul"
+      :running => ","
+    }
+
+    text.add("{record.position},{date(record.installed)},{removal}\n")
+  }
+
+  mill = Calendar(runs.map(((first, more)) => Run { first, last: first + more }))
+  goal = Goal { season: 5, target: 80 }
+  Study(bearings.read(text, Reasons([], []), drawn_today), mill, goal, drawn_today)
+}
+
+fn days_run(runs: Runs, from: Int, through: Int) -> List<Int> {
+  var days = List<Int>()
+  for day in from..=through {
+    if runs.any(((first, more)) => first <= day <= first + more) { days.push(day) }
+  }
+
+  days
+}
+
+test "just the plotted failures that are dated over a week after a run are counted" (
+  history: History,
+  runs: Runs,
+  seed: u8,
+) {
+  records = records_of(history, seed)
+  var plotted = 0, late_lines = List<Int>()
+  for at, record in records {
+    if record.outcome is not :failed { continue }
+    last_ran = days_run(runs, record.installed, record.ends).last() else continue
+    plotted += 1
+    if record.ends - last_ran > 7 { late_lines.push(at + 2) }
+  }
+
+  expect list(study_from(records, runs)).filter(caution => caution.starts_with("Failures dated"))
+    == late_lines.first_items(1).map(line => {
+      "Failures dated over 7 days after the mill last ran: {late_lines.size} of {plotted},"
+        + " first on line {line}. Late dates can look like wear, or a run may be missing."
+    })
 }
