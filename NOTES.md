@@ -30,6 +30,7 @@
 11. With just one cause, the ranks, chances and marks are the same as without `--by-cause`.
 12. The age limit never changes a rank, a line or a chance, and never takes a mark away.
 13. When we're told to replace some number of bearings, just that many are marked.
+14. A caution never changes a life, a rank, a line, a chance, a mark or the advice.
 
 ## Other rules
 - The days of installation and removal both count if the mill ran, so the day of a swap counts for
@@ -50,8 +51,9 @@
   between two stray quotes, such as ditto marks.
 - `--failure` and `--healthy` overrule the known reasons. Giving one reason to both is refused.
 - The plot is never saved over either of the input files.
-- There are cautions for each line with fewer than 10 plotted failures and, last, if any line shows
-  wear, for a target that even a new bearing misses.
+- There are cautions for each line with fewer than 10 plotted failures and then, if any line shows
+  wear, for a target that even a new bearing misses. The cautions for likely slips come last.
+- A failure that's dated on a running day is never late, even on a season's first day.
 - A cause is spelled as in its first NAME, or else its first dot in the file. Causes come in order of
   most dots, and then of their first dot in the file. One with no dot isn't shown.
 - In `--cause`, spaces around REASON and NAME are dropped, and two names that differ only in case or

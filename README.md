@@ -116,6 +116,16 @@ unless some line shows wear and a new bearing's chance is better, in the whole p
 So the limit marks nothing without a fit or without wear, nor a bearing at 99% when a new one has 99%
 too. The report doesn't point those bearings out, so if the limit binds regardless, check their ages.
 
+## Cautions for likely slips
+These follow the other cautions, in this order, with or without a fit. They're in the report and on
+the plot, and change no life, rank, line, chance, mark or advice.
+
+**Late failures.** A bearing that's found failed in the off-season seems to have lasted until the
+season's last day, and many of those make a constant risk look like wear. The 4 here is all the plotted
+failures, and the line is the first in the file:
+
+    Caution: Failures dated over 7 days after the mill last ran: 2 of 4, first on line 7. Late dates can look like wear, or a run may be missing.
+
 ## Limits
 - Each line is fitted to the whole file, so keep bearings of different kinds or duties in different
   files. Each row is a new bearing, whose life starts at zero.
@@ -130,10 +140,12 @@ too. The report doesn't point those bearings out, so if the limit binds regardle
 - The season comes from the record's last 365 days even if the record is shorter. So a record of 20
   days gives a season of 20 days, with no caution.
 - There's a caution for more than 240 days in a row with no run. While a bearing is installed, that
-  includes the days from the last listed run to today. Runs that are less out of date get no caution,
-  even if a bearing has failed since, because failures are often found in the off-season.
-- A run with the wrong year in both dates is only noticed if it overlaps another, or leaves such a gap.
-  A run that's long before every bearing gets no caution.
+  includes the days from the last listed run to today. Runs that are less out of date only get a caution
+  if they make a failure late.
+- A late failure's life is still counted to its removal, since the records can't say when it failed.
+  So the line can still show wear that isn't there.
+- A run with the wrong year in both dates is only noticed if it overlaps another, leaves such a gap or
+  makes a failure late. A run that's long before every bearing gets no caution.
 - Rows that are caught between two stray quotes are refused, but one that also lacks cells passes for
   a note.
 - The report always goes to standard output, so with `-o /dev/stdout` it follows the SVG.

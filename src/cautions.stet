@@ -10,6 +10,9 @@ const longest_usual_stop = 240
 
 const enough_failures = 10
 
+// A failure that's dated later than this after a run may have happened long before.
+const longest_usual_delay = 7
+
 pub fn list(study: Study) -> List<Text> {
   // Runs that overlap never pass without a caution, and it comes first.
   claim every day: Day {
@@ -42,6 +45,15 @@ pub fn list(study: Study) -> List<Text> {
   for cause in study.causes { found += about_line(cause) }
   if study.shows(:wear) and study.chance(0) < study.goal.target {
     found.push("Even a new bearing falls short of the {study.goal.target}% target.")
+  }
+
+  late = late_lines(study)
+  if late.min() is some(first) {
+    found.push(
+      "Failures dated over {longest_usual_delay} days after the mill last ran:"
+        + " {late.size} of {study.points.size}, first on line {first}."
+        + " Late dates can look like wear, or a run may be missing."
+    )
   }
 
   found
@@ -96,4 +108,13 @@ fn repeated_lines(study: Study) -> List<Int> {
   }
 
   lines
+}
+
+// The lines of the plotted failures that were removed long after the mill last ran.
+fn late_lines(study: Study) -> List<Int> {
+  study.points.filter_map(point => {
+    removed = point.life.bearing.removal?.day else panic("a failure was removed")
+    ran_lately = study.mill.running_days(removed - longest_usual_delay, removed) > 0
+    if ran_lately { none } else { point.life.bearing.line }
+  })
 }

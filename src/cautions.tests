@@ -192,3 +192,10 @@ test "just the plotted failures that are dated over a week after a run are count
         + " first on line {line}. Late dates can look like wear, or a run may be missing."
     })
 }
+
+test "a failure is late from the 8th day after a run, but not on the day that the mill restarts" {
+  (ends, is_late) = each((17, false), (18, true), (39, true), (40, false))
+  failure = Record { position: "fan", installed: 0, ends, outcome: :failed }
+  found = list(study_from([failure], [(0, 10), (40, 5)]))
+  expect found.any(caution => caution.starts_with("Failures dated")) == is_late
+}
