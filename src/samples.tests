@@ -10,14 +10,16 @@ import ./study { Study }
 // The samples' mill runs without a stop from day 1 through this one.
 pub const last_day = 10_000
 
+// No stay ends before the last day, so no position is left empty while the mill runs.
 pub fn life(days: Size, outcome: Outcome, position: Str = "A") -> Life {
+  ends = if outcome is :running { last_day } else { max(days, last_day) }
   removal: Removal? = match outcome {
-    :failed => Removal { day: days, reason: "wear", meaning: :failure }
-    :removed_healthy => Removal { day: days, reason: "overhaul", meaning: :healthy }
+    :failed => Removal { day: ends, reason: "wear", meaning: :failure }
+    :removed_healthy => Removal { day: ends, reason: "overhaul", meaning: :healthy }
     :running => none
   }
 
-  installed = if outcome is :running { last_day - days + 1 } else { 1 }
+  installed = ends - days + 1
   Life { bearing: Bearing { line: 2, position, installed, removal }, days, outcome }
 }
 

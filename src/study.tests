@@ -62,7 +62,12 @@ test "the flattest and the steepest lines account for the failures" {
   check_failures_are_accounted_for(samples.study_of(failures + others))
 }
 
-test "a stop of any length changes no result" (drawn: List<(Age, Outcome)>, at: Age, pause: Pause) {
+test "a stop of any length changes no result" (
+  drawn: List<(Age, Outcome)>,
+  ago: Age,
+  pause: Pause,
+) {
+  at = samples.last_day - 1 - ago
   steady = samples.study_of(drawn.map(((days, outcome)) => life(days, outcome)))
   paused = Study(
     steady.lives.map(each => delayed(each.bearing, at, pause)),
