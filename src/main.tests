@@ -74,6 +74,8 @@ test "the report" with scenarios {
     Wear: risk rises with age
     Replace 3 bearings whose chance of lasting the next season is below 80%.
     Caution: The line rests on only 4 failures, so the chances are rough.
+    Caution: C stands empty for 129 running days after 2019-07-20. Check for a missing row or a wrong date.
+    Caution: E stands empty for 99 running days after 2019-08-19. Check for a missing row or a wrong date.
 
     Failed                  4
     Removed healthy         1
@@ -1682,5 +1684,90 @@ test "failures in a run that was left out are counted too" with scenarios {
 
   with_records(ten_positions, mill, () => {
     expect run_command("b.csv r.csv --today 2027-01-05") == CommandResult { stdout: expected }
+  })
+}
+
+// Fan and Roll 2 stand empty for just 7 running days.
+test "each time that a position stands empty, it gets a caution" with scenarios {
+  shop = """
+    position,installed,removed,reason
+    Fan,2023-03-01,2025-07-01,wear
+    Fan,2025-07-09,,
+    Pump,2023-03-01,2025-11-26,wear
+    PUMP,2026-05-05,,
+    Knife,2023-03-01,2024-01-20,preventive
+    Knife,2026-01-20,,
+    Roll 1,2023-03-01,2026-08-10,wear
+    Roll 2,2023-03-01,2026-11-23,wear
+    Carrier,2023-03-01,2024-01-20,preventive
+    Shredder,2023-03-01,,
+
+    """
+
+  expected = """
+    Wear: risk rises with age
+    Replace 1 bearing whose chance of lasting the next season is below 80%.
+    Caution: The line rests on only 4 failures, so the chances are rough.
+    Caution: Knife stands empty for 428 running days after 2024-01-20. Check for a missing row or a wrong date.
+    Caution: Carrier stands empty for 642 running days after 2024-01-20. Check for a missing row or a wrong date.
+    Caution: Pump stands empty for 8 running days after 2025-11-26. Check for a missing row or a wrong date.
+    Caution: Roll 1 stands empty for 112 running days after 2026-08-10. Check for a missing row or a wrong date.
+
+    Failed                  4
+    Removed healthy         2
+    Still installed         4
+    Last running day        2026-11-30
+    Slope (β)               4.47
+    95% range of the slope  1.64 to 9.72
+    10% fail by (B10)       481 days
+    63.2% fail by (η)       795 days
+    Next season             214 days
+    A new bearing's chance  99%
+
+    Chance of lasting the next season
+    Position  Days  Chance
+    Shredder   856      9%  replace
+    Fan        359     81%
+    Knife      214     94%
+    PUMP       210     94%
+
+    Failures, as plotted
+    Position  Days  Adjusted rank  Failed by then
+    Fan        490           1.83           14.7%
+    Pump       638           3.67           32.4%
+    Roll 1     744           5.50           50.0%
+    Roll 2     849           7.33           67.6%
+
+    Service lives, in running days
+    Position  Installed   Removed     Outcome               Days
+    PUMP      2026-05-05              still running          210
+    Knife     2023-03-01  2024-01-20  healthy (preventive)   214
+    Knife     2026-01-20              still running          214
+    Carrier   2023-03-01  2024-01-20  healthy (preventive)   214
+    Fan       2025-07-09              still running          359
+    Fan       2023-03-01  2025-07-01  failed (wear)          490
+    Pump      2023-03-01  2025-11-26  failed (wear)          638
+    Roll 1    2023-03-01  2026-08-10  failed (wear)          744
+    Roll 2    2023-03-01  2026-11-23  failed (wear)          849
+    Shredder  2023-03-01              still running          856
+
+    """
+
+  with_records(shop, four_seasons, () => {
+    expect run_command("b.csv r.csv --today 2027-01-05") == CommandResult { stdout: expected }
+  })
+}
+
+test "a wrong year can't hide the example's worst bearing in silence" with scenarios {
+  shop = bearings_example.replace("LA;21/01/2020;;", "LA;21/01/2026;;")
+  with_records("", "", () => {
+    write_file("b.csv", bearings_example)
+    write_file("r.csv", example_runs)
+    expect not run_command("b.csv r.csv").stdout.contains("Caution")
+
+    write_file("b.csv", shop)
+    caution = "Caution: Redutor terno 4 LA stands empty for 1224 running days after 2020-01-21."
+    expect run_command("b.csv r.csv -o p.svg").stdout.contains(caution)
+    expect (read_file("p.svg") else "").contains(caution)
   })
 }
