@@ -199,3 +199,37 @@ test "a failure is late from the 8th day after a run, but not on the day that th
   found = list(study_from([failure], [(0, 10), (40, 5)]))
   expect found.any(caution => caution.starts_with("Failures dated")) == is_late
 }
+
+test "just the positions that stand empty for over 7 running days are named" (
+  history: History,
+  runs: Runs,
+  seed: u8,
+) {
+  records = records_of(history, seed)
+  var expected = List<(Int, Text)>()
+  for at, record in records {
+    // Several bearings can come out on one day, and only the last leaves the position empty.
+    var stays = List<Record>(), is_last_out = true
+    for other_at, other in records {
+      if not other.position.equals_no_case_ascii(record.position) { continue }
+      stays.push(other)
+      if other.ends == record.ends and (other.installed, other_at) > (record.installed, at) {
+        is_last_out = false
+      }
+    }
+
+    var day = record.ends + 1
+    while day <= drawn_today and not stays.any(stay => stay.installed <= day <= stay.ends) {
+      day += 1
+    }
+
+    empty = days_run(runs, record.ends + 1, day - 1).size
+    if is_last_out and empty > 7 {
+      words = "{record.position} stands empty for {empty} running days after {date(record.ends)}."
+      expected.push((record.ends, "{words} Check for a missing row or a wrong date."))
+    }
+  }
+
+  expect list(study_from(records, runs)).filter(caution => caution.contains("stands empty"))
+    == expected.sorted_by(each => each.0).map(each => each.1)
+}
