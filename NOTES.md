@@ -54,6 +54,8 @@
 - There are cautions for each line with fewer than 10 plotted failures and then, if any line shows
   wear, for a target that even a new bearing misses. The cautions for likely slips come last.
 - A failure that's dated on a running day is never late, even on a season's first day.
+- If several bearings come out of a position on one day and leave it empty, there's one caution. It's
+  for the last to go in, or else the last in the file.
 - A cause is spelled as in its first NAME, or else its first dot in the file. Causes come in order of
   most dots, and then of their first dot in the file. One with no dot isn't shown.
 - In `--cause`, spaces around REASON and NAME are dropped, and two names that differ only in case or

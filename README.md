@@ -126,6 +126,12 @@ failures, and the line is the first in the file:
 
     Caution: Failures dated over 7 days after the mill last ran: 2 of 4, first on line 7. Late dates can look like wear, or a run may be missing.
 
+**Empty positions.** A wrong year or a missing row can hide an old bearing. There's a caution each time
+that more than 7 running days pass between a removal and the position's next bearing, or the end of the
+runs. The days of removal and installation aren't empty. The earliest removal comes first:
+
+    Caution: Pump stands empty for 8 running days after 2025-11-26. Check for a missing row or a wrong date.
+
 ## Limits
 - Each line is fitted to the whole file, so keep bearings of different kinds or duties in different
   files. Each row is a new bearing, whose life starts at zero.
@@ -146,6 +152,9 @@ failures, and the line is the first in the file:
   So the line can still show wear that isn't there.
 - A run with the wrong year in both dates is only noticed if it overlaps another, leaves such a gap or
   makes a failure late. A run that's long before every bearing gets no caution.
+- The days before a position's first bearing aren't checked, so a wrong year in its first installation,
+  or a missing first row, gets no caution.
+- A position that's no longer used, or was renamed, still stands empty after its last removal.
 - Rows that are caught between two stray quotes are refused, but one that also lacks cells passes for
   a note.
 - The report always goes to standard output, so with `-o /dev/stdout` it follows the SVG.

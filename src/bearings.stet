@@ -77,7 +77,7 @@ fn read_bearing(row: Row, reasons: Reasons, today: Day) -> Bearing {
 // that was never written down and would pass for a long, healthy life.
 fn refuse_overlaps(bearings: [Bearing]) {
   var latest = Map<Text, Bearing>()
-  for bearing in bearings.sorted_by(each => (each.installed, each.stay_ends())) {
+  for bearing in bearings.sorted_by(each => each.stay()) {
     key = sheet.key(bearing.position)
     if latest.get(key) is some(before) and before.stay_ends() > bearing.installed {
       fail Problem {
@@ -89,5 +89,8 @@ fn refuse_overlaps(bearings: [Bearing]) {
     latest[key] = bearing
   }
 }
+
+// Sorting by this puts a position's bearings in the order in which it held them.
+pub fn Bearing.stay(self) -> (Day, Int) { (@installed, @stay_ends()) }
 
 fn Bearing.stay_ends(self) -> Int { @removal?.day else Int.max_value() }

@@ -1,4 +1,5 @@
 // Reasons to doubt a study, although its records could be read.
+import printf
 import ./calendar { Day, overlap_on }
 import ./causes { Cause }
 import ./sheet
@@ -12,6 +13,10 @@ const enough_failures = 10
 
 // A failure that's dated later than this after a run may have happened long before.
 const longest_usual_delay = 7
+
+// A position that's empty for more running days than this probably lacks a row, or has a wrong
+// date.
+const longest_usual_vacancy = 7
 
 pub fn list(study: Study) -> List<Text> {
   // Runs that overlap never pass without a caution, and it comes first.
@@ -53,6 +58,13 @@ pub fn list(study: Study) -> List<Text> {
       "Failures dated over {longest_usual_delay} days after the mill last ran:"
         + " {late.size} of {study.points.size}, first on line {first}."
         + " Late dates can look like wear, or a run may be missing."
+    )
+  }
+
+  for vacancy in long_vacancies(study) {
+    found.push(
+      "{printf.replace_control_chars(vacancy.position)} stands empty for {vacancy.days} running days"
+        + " after {date(vacancy.removed)}. Check for a missing row or a wrong date."
     )
   }
 
@@ -117,4 +129,27 @@ fn late_lines(study: Study) -> List<Int> {
     ran_lately = study.mill.running_days(removed - longest_usual_delay, removed) > 0
     if ran_lately { none } else { point.life.bearing.line }
   })
+}
+
+// The running days between the removal on this line and the position's next bearing, or else the
+// end of the runs.
+data Vacancy { line: Int, position: Text, removed: Day, days: Size }
+
+// In order of their removals, and then as in the file.
+fn long_vacancies(study: Study) -> List<Vacancy> {
+  var next_installed = Map<Text, Day>(), found = List<Vacancy>()
+  for life in reverse study.lives.sorted_by(each => each.bearing.stay()) {
+    bearing = life.bearing
+    key = sheet.key(bearing.position)
+    refilled = next_installed.get(key)
+    next_installed[key] = bearing.installed
+    removed = bearing.removal?.day else continue
+    if refilled == removed { continue }
+    days = study.mill.running_days(removed + 1, refilled.map(day => day - 1) else study.mill.last)
+    if days > longest_usual_vacancy {
+      found.push(Vacancy { line: bearing.line, position: bearing.position, removed, days })
+    }
+  }
+
+  found.sorted_by(vacancy => (vacancy.removed, vacancy.line))
 }

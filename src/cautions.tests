@@ -233,3 +233,14 @@ test "just the positions that stand empty for over 7 running days are named" (
   expect list(study_from(records, runs)).filter(caution => caution.contains("stands empty"))
     == expected.sorted_by(each => each.0).map(each => each.1)
 }
+
+test "a swap on the earliest date that can be typed leaves nothing empty" {
+  found = cautions_for(["a,0000-01-01,0000-01-01,overhaul", "a,0000-01-01,,"])
+  expect not found.any(caution => caution.contains("stands empty"))
+}
+
+test "a line break in a position doesn't break the caution that it stands empty" {
+  expect cautions_for(["\"drive\nend\",1/1/1970,2/1/1970,overhaul"]) == [
+    "drive\u{fffd}end stands empty for 29 running days after 1970-01-02. Check for a missing row or a wrong date.",
+  ]
+}
