@@ -5,7 +5,7 @@ import ./bearings
 import ./lives { Outcome }
 import ./reasons { Reasons }
 import ./runs
-import ./samples { Kind }
+import ./samples { Age, Ending, Kind }
 
 // A day of January 2020.
 type Date = Int where 1 <= it <= 31
@@ -125,4 +125,37 @@ test "a line break in a reason doesn't break the lines that name its cause" {
   expect report.contains("\nCaution: The line for worn\u{fffd}out rests on only 2 failures")
   expect report.contains("\nFailures, as plotted: worn\u{fffd}out\n")
   expect not report.contains("worn\n")
+}
+
+type Limit = Int where 1 <= it <= 1300
+
+test "in each kind of study, a bearing that would pass the limit is marked or named" (
+  limit: Limit,
+) {
+  check_marked_or_named(samples.study_like(each(Kind.all)), limit)
+}
+
+test "whatever the causes, a bearing that would pass the limit is marked or named" (
+  drawn: List<(Age, Ending)>,
+  limit: Limit,
+) {
+  others: List<Life> = each([], samples.worn_and_seized())
+  check_marked_or_named(samples.by_cause(others + samples.lives_of(drawn)), limit)
+}
+
+// The caution names just those that would pass the limit and have no "replace" in their rows.
+fn check_marked_or_named(plain: Study, limit: Limit) {
+  report = text(samples.with_limit(plain, limit))
+  rows = table(report, "Chance of lasting the next season")
+  marked = rows.filter(row => row.ends_with(" replace")).map(row => row.cut(' ').0)
+  unmarked = plain.lives
+    .filter(life => life.outcome is :running and life.days > limit - plain.goal.season)
+    .sorted_by(life => -life.days)
+    .map(life => life.bearing.position)
+    .filter(position => not marked.has(position))
+
+  caution = "Caution: Not marked, but would pass {wording.counted(limit, "day")}:"
+    + " {unmarked.join(", ")}. The records don't show that a new bearing is better."
+  expect report.lines().filter(line => line.contains("Not marked")).join("\n")
+    == if unmarked.is_empty() { "" } else { caution }
 }
