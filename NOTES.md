@@ -1,12 +1,7 @@
 # Notes
 
 ## Open questions for the owner
-- **Should the age limit overrule rule 4?** The ticket for `--max-age` marks every bearing that would
-  pass the limit. But SPEC.md and rule 4 forbid replacing a bearing for its age without wear, and the
-  ticket doesn't lift that, so the rule is kept. A bearing that would pass the limit is left unmarked
-  if there's no fit, if no line shows wear, or if a new one's chance is no better, as when both show
-  99%. Nothing in the report points it out. If the limit binds whatever the records show, rule 4 and
-  SPEC.md need an exception. Or a caution could count those bearings, without marking them.
+None.
 
 ## Rules that must always hold
 1. A day when the mill stood idle never counts toward a bearing's life, and a day when it ran counts
@@ -31,6 +26,8 @@
 12. The age limit never changes a rank, a line or a chance, and never takes a mark away.
 13. When we're told to replace some number of bearings, just that many are marked.
 14. A caution never changes a life, a rank, a line, a chance, a mark or the advice.
+15. Every installed bearing that would pass the age limit is either marked or named in the caution,
+    and never both.
 
 ## Other rules
 - The days of installation and removal both count if the mill ran, so the day of a swap counts for

@@ -114,7 +114,7 @@ bearings that are marked only for the limit:
 **The limit doesn't mark every bearing that would pass it.** A bearing is never replaced for its age
 unless some line shows wear and a new bearing's chance is better, in the whole percents that are shown.
 So the limit marks nothing without a fit or without wear, nor a bearing at 99% when a new one has 99%
-too. The report doesn't point those bearings out, so if the limit binds regardless, check their ages.
+too. A caution names all those that are left unmarked.
 
 ## Cautions for likely slips
 These follow the other cautions, in this order, with or without a fit. They're in the report and on
@@ -131,6 +131,10 @@ that more than 7 running days pass between a removal and the position's next bea
 runs. The days of removal and installation aren't empty. The earliest removal comes first:
 
     Caution: Pump stands empty for 8 running days after 2025-11-26. Check for a missing row or a wrong date.
+
+**Unmarked bearings that would pass `--max-age`.** All of them are named, oldest first:
+
+    Caution: Not marked, but would pass 400 days: Crane, Pump, Knife. The records don't show that a new bearing is better.
 
 ## Limits
 - Each line is fitted to the whole file, so keep bearings of different kinds or duties in different
@@ -200,7 +204,7 @@ that the lines and chances have the right values. Those are only tested.
 - The advice begins with "Replace" exactly when a bearing is marked, and its first number is how many
   are. How it splits them between the target and the limit is only tested.
 - The advice never says "No installed bearing is due" while a chance is below the target. But it can
-  say so while a bearing would pass the age limit.
+  say so while the caution names a bearing that would pass the age limit.
 - The headline names wear exactly when some line shows it, and likewise early failures. A line shows
   those when its slope and the high end of its range are below 1.
 

@@ -21,6 +21,10 @@ pub type MaxAge = Int where 1 <= it <= 99_999, "has to be from 1 to 99999"
 // to be no older than `max_age` running days at the end of it.
 pub data Goal { season: SeasonDays, target: Target, max_age: MaxAge? = none }
 
+pub fn Goal.would_pass_limit(self, age: Size) -> Bool {
+  @max_age is some(limit) and age + @season > limit
+}
+
 // What to expect of an installed bearing.
 pub data Forecast { life: Life, chance: Percent, should_replace: Bool }
 
@@ -98,7 +102,6 @@ pub fn forecast(fits: [Fit], life: Life, goal: Goal) -> Forecast {
 
   percent = chance(fits, life.days, goal.season)
   new_is_better = fits.any(fit => fit.trend() is :wear) and chance(fits, 0, goal.season) > percent
-  would_pass_limit = goal.max_age is some(limit) and life.days + goal.season > limit
-  should_replace = new_is_better and (percent < goal.target or would_pass_limit)
+  should_replace = new_is_better and (percent < goal.target or goal.would_pass_limit(life.days))
   Forecast { life, chance: percent, should_replace }
 }

@@ -2,6 +2,7 @@
 import printf
 import ./calendar { Day, overlap_on }
 import ./causes { Cause }
+import ./lives { Life }
 import ./sheet
 import ./study { Study }
 import ./wording { counted, date }
@@ -66,6 +67,11 @@ pub fn list(study: Study) -> List<Text> {
       "{printf.replace_control_chars(vacancy.position)} stands empty for {vacancy.days} running days"
         + " after {date(vacancy.removed)}. Check for a missing row or a wrong date."
     )
+  }
+
+  unmarked = unmarked_past_limit(study)
+  if study.goal.max_age is some(limit) and not unmarked.is_empty() {
+    found.push(not_marked(unmarked, limit))
   }
 
   found
@@ -152,4 +158,24 @@ fn long_vacancies(study: Study) -> List<Vacancy> {
   }
 
   found.sorted_by(vacancy => (vacancy.removed, vacancy.line))
+}
+
+// The installed bearings that would pass the age limit but aren't marked, oldest first.
+fn unmarked_past_limit(study: Study) -> List<Life> {
+  // Without a fit there are no forecasts, and so no marks.
+  unmarked = if study.causes.is_empty() {
+    study.lives.filter(life => life.outcome is :running)
+  } else {
+    study.forecasts.filter(forecast => not forecast.should_replace).map(forecast => forecast.life)
+  }
+
+  unmarked
+    .filter(life => study.goal.would_pass_limit(life.days))
+    .sorted_by(life => (-life.days, life.bearing.line))
+}
+
+fn not_marked(lives: [Life], limit: Int) -> Text {
+  positions = lives.map(life => printf.replace_control_chars(life.bearing.position)).join(", ")
+  "Not marked, but would pass {counted(limit, "day")}: {positions}."
+    + " The records don't show that a new bearing is better."
 }

@@ -244,3 +244,9 @@ test "a line break in a position doesn't break the caution that it stands empty"
     "drive\u{fffd}end stands empty for 29 running days after 1970-01-02. Check for a missing row or a wrong date.",
   ]
 }
+
+test "a line break in a position doesn't break the caution that it would pass the limit" {
+  expect list(samples.with_limit(study_of([life(5, :running, "drive\nend")]), 204)) == [
+    "Not marked, but would pass 204 days: drive\u{fffd}end. The records don't show that a new bearing is better.",
+  ]
+}

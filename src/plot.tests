@@ -162,14 +162,23 @@ fn check_page(study: Study) {
   check_nothing_overlaps(picture)
 }
 
-// The headline, the advice and the cautions each have a line of their own, above the paper.
+// The headline and the advice each have a line of their own, above the paper. So does each caution,
+// but a long one goes on to more lines.
 fn check_verdict(picture: Picture, study: Study) {
   lines = picture.find("text", "headline")
     + picture.find("text", "lead")
     + picture.find("text", "caution")
   verdict: List<Text> = [wording.headline(study), wording.recommendation(study)]
-  expect lines.map(line => line.words)
-    == verdict + cautions.list(study).map(words => "Caution: {words}")
+  var shown = lines[..2].map(line => line.words)
+  for line in lines[2..] {
+    if line.words.starts_with("Caution: ") {
+      shown.push(line.words)
+    } else {
+      shown[shown.size - 1].add(" {line.words}")
+    }
+  }
+
+  expect shown == verdict + cautions.list(study).map(words => "Caution: {words}")
   for at in 1..lines.size { expect lines[at].y >= lines[at - 1].y + 15.0 }
   expect lines[lines.size - 1].y < picture.frame().y
 }
