@@ -2021,3 +2021,109 @@ test "by cause, some that would pass the age limit are marked, and the rest are 
       == CommandResult { stdout: expected }
   })
 }
+
+test "each overrule that no row has gets one caution" with scenarios {
+  shop = """
+    position,installed,removed,reason
+    A,2023-03-01,2025-10-29,desgaste
+    A,2025-10-29,,
+    B,2023-03-01,2026-06-27,Ruído
+    B,2026-06-27,,
+    C,2023-03-01,2025-05-22,fadiga
+    C,2025-05-22,,
+    D,2023-03-01,,
+
+    """
+
+  expected = """
+    No clear link between age and risk
+    These records give no reason to replace a bearing for its age.
+    Caution: The line rests on only 3 failures, so the chances are rough.
+    Caution: No row has the reason "trinca".
+    Caution: No row has the reason "desgate".
+
+    Failed                  3
+    Removed healthy         0
+    Still installed         4
+    Last running day        2026-11-30
+    Slope (β)               3.24
+    95% range of the slope  0.88 to 7.44
+    10% fail by (B10)       382 days
+    63.2% fail by (η)       766 days
+    Next season             214 days
+    A new bearing's chance  98%
+
+    Chance of lasting the next season
+    Position  Days  Chance
+    D          856     21%
+    C          407     68%
+    A          247     84%
+    B          157     91%
+
+    Failures, as plotted
+    Position  Days  Adjusted rank  Failed by then
+    C          450           1.60           17.6%
+    A          610           3.20           39.2%
+    B          700           4.80           60.8%
+
+    Service lives, in running days
+    Position  Installed   Removed     Outcome            Days
+    B         2026-06-27              still running       157
+    A         2025-10-29              still running       247
+    C         2025-05-22              still running       407
+    C         2023-03-01  2025-05-22  failed (fadiga)     450
+    A         2023-03-01  2025-10-29  failed (desgaste)   610
+    B         2023-03-01  2026-06-27  failed (Ruído)      700
+    D         2023-03-01              still running       856
+
+    """
+
+  overrules = "--healthy desgate --failure RUIDO --failure trinca --healthy Desgate"
+  with_records(shop, four_seasons, () => {
+    expect run_command("b.csv r.csv --today 2027-01-05 {overrules}")
+      == CommandResult { stdout: expected }
+  })
+}
+
+test "the cautions for slips come in order, even without a fit" with scenarios {
+  shop = """
+    position,installed,removed,reason
+    Pump,2023-03-01,,
+    Knife,2023-03-01,2025-01-15,wear
+    Knife,2026-01-15,,
+    Fan,2023-03-01,,
+
+    """
+
+  expected = """
+    Too few failures to fit a line
+    A line needs failures at two different ages, so no chances are given.
+    Caution: Failures dated over 7 days after the mill last ran: 1 of 1, first on line 3. Late dates can look like wear, or a run may be missing.
+    Caution: Knife stands empty for 214 running days after 2025-01-15. Check for a missing row or a wrong date.
+    Caution: Not marked, but would pass 600 days: Pump, Fan. The records don't show that a new bearing is better.
+    Caution: No row has the reason "sold".
+
+    Failed            1
+    Removed healthy   0
+    Still installed   3
+    Last running day  2026-11-30
+    Age limit         600 days
+
+    Failures, as plotted
+    Position  Days  Adjusted rank  Failed by then
+    Knife      428           1.25           21.6%
+
+    Service lives, in running days
+    Position  Installed   Removed     Outcome        Days
+    Knife     2026-01-15              still running   214
+    Knife     2023-03-01  2025-01-15  failed (wear)   428
+    Pump      2023-03-01              still running   856
+    Fan       2023-03-01              still running   856
+
+    """
+
+  with_records(shop, four_seasons, () => {
+    expect run_command("b.csv r.csv --today 2027-01-05 --healthy sold --max-age 600")
+      == CommandResult { stdout: expected }
+  })
+}
