@@ -2127,3 +2127,50 @@ test "the cautions for slips come in order, even without a fit" with scenarios {
       == CommandResult { stdout: expected }
   })
 }
+
+// The spellings in each pair are the same reason. The first three mean failure.
+const spellings: List<List<Text>> = [
+  ["wear", "WEAR"],
+  ["ruído", "Ruido"],
+  ["trinca", "Trinca"],
+  ["revisão", "REVISAO"],
+  ["sold", "Sold"],
+  ["desgate", "Desgate"],
+]
+
+type Which = Int where 0 <= it <= 5
+type Spelling = Int where 0 <= it <= 1
+type Words = List<(Which, Spelling)> where it.size <= 6
+
+test "just the overrules that no row has get a caution, and they change nothing else" (
+  in_rows: Words,
+  given: Words,
+) with scenarios {
+  var shop = "position,installed,removed,reason\nPump,2023-03-01,,\n"
+  var used = List<Text>(), all = List<Text>(), unused = List<(Which, Text)>()
+  for (which, spelling) in given {
+    (reason, meaning) = (spellings[which][spelling], if which < 3 { "failure" } else { "healthy" })
+    all.push("--{meaning} {reason}")
+    if in_rows.any(row => row.0 == which) {
+      used.push("--{meaning} {reason}")
+    } else if not unused.any(earlier => earlier.0 == which) {
+      unused.push((which, "Caution: No row has the reason \"{reason}\".\n"))
+    }
+  }
+
+  // A row's reason is known or given, or the row would be refused. The first bearing never ran.
+  for at, (which, spelling) in in_rows {
+    if which is 0 | 3 or given.any(word => word.0 == which) {
+      shop.add("P{at},2023-03-01,2023-{(4 + at).zero_pad(2)}-15,{spellings[which][spelling]}\n")
+    }
+  }
+
+  cautions = unused.sorted_by(each => each.0 >= 3).map(each => each.1).join("")
+  with_records(shop, four_seasons, () => {
+    plain = run_command("b.csv r.csv {used.join(" ")}").stdout
+    (verdict, some(rest)) = plain.cut_text("\n\n") else panic("the figures follow")
+    expect not verdict.contains("No row has")
+    expect run_command("b.csv r.csv {all.join(" ")}")
+      == CommandResult { stdout: "{verdict}\n{cautions}\n{rest}" }
+  })
+}
