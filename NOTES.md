@@ -53,6 +53,8 @@ None.
 - A failure that's dated on a running day is never late, even on a season's first day.
 - If several bearings come out of a position on one day and leave it empty, there's one caution. It's
   for the last to go in, or else the last in the file.
+- Empty positions with one date of removal, and unmarked bearings of one age, come as in the file.
+- Reasons that no row has come in the order given, as first spelled. No row has a blank reason.
 - A cause is spelled as in its first NAME, or else its first dot in the file. Causes come in order of
   most dots, and then of their first dot in the file. One with no dot isn't shown.
 - In `--cause`, spaces around REASON and NAME are dropped, and two names that differ only in case or

@@ -136,6 +136,11 @@ runs. The days of removal and installation aren't empty. The earliest removal co
 
     Caution: Not marked, but would pass 400 days: Crane, Pump, Knife. The records don't show that a new bearing is better.
 
+**Mistyped overrules.** There's one caution for each reason of `--failure`, and then of `--healthy`,
+that no row has:
+
+    Caution: No row has the reason "desgate".
+
 ## Limits
 - Each line is fitted to the whole file, so keep bearings of different kinds or duties in different
   files. Each row is a new bearing, whose life starts at zero.

@@ -74,6 +74,10 @@ pub fn list(study: Study) -> List<Text> {
     found.push(not_marked(unmarked, limit))
   }
 
+  for reason in unused_overrules(study) {
+    found.push("No row has the reason \"{printf.replace_control_chars(reason)}\".")
+  }
+
   found
 }
 
@@ -178,4 +182,17 @@ fn not_marked(lives: [Life], limit: Int) -> Text {
   positions = lives.map(life => printf.replace_control_chars(life.bearing.position)).join(", ")
   "Not marked, but would pass {counted(limit, "day")}: {positions}."
     + " The records don't show that a new bearing is better."
+}
+
+// The reasons that the shop gave a meaning but no row has, each as it was first spelled.
+fn unused_overrules(study: Study) -> List<Text> {
+  if study.overrules.is_empty() { return [] }
+  var seen = Set.of(study.lives.filter_map(life => sheet.key((try life.bearing.removal).reason)))
+  var unused = List<Text>()
+  for reason in study.overrules {
+    if not seen.has(sheet.key(reason)) { unused.push(reason) }
+    seen.add(sheet.key(reason))
+  }
+
+  unused
 }

@@ -250,3 +250,10 @@ test "a line break in a position doesn't break the caution that it would pass th
     "Not marked, but would pass 204 days: drive\u{fffd}end. The records don't show that a new bearing is better.",
   ]
 }
+
+test "a blank overrule isn't an installed bearing's reason, and a line break isn't printed" {
+  plain = study_of([life(5, :running)])
+  records = plain.lives.map(each => each.bearing)
+  expect list(Study(records, plain.mill, plain.goal, plain.today, overrules: ["", "worn\nout"]))
+    == [`No row has the reason "".`, "No row has the reason \"worn\u{fffd}out\"."]
+}

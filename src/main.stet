@@ -122,7 +122,7 @@ fn run(options: Options, real_today: Day) {
   mill = load(options.runs, bytes => runs.read(bytes, today))
   season = options.season else usual_season(mill)
   goal = Goal { season, target: options.target, max_age: options.max_age }
-  study = Study(records, mill, goal, today, names)
+  study = Study(records, mill, goal, today, names, options.failures + options.healthy)
   if options.out is some(out) { save_plot(study, out, options) }
   io.with_stdout(add => add(report.text(study))) catch e {
     fail Stop { exit_code: lost_output, message: "the report is incomplete: {e}" }

@@ -93,7 +93,12 @@ fn shift(element: Str) -> (F64, F64) {
 }
 
 fn unescaped(words: Str) -> Text {
-  words.replace("&lt;", "<").replace("&gt;", ">").replace("&#39;", "'").replace("&amp;", "&")
+  words
+    .replace("&lt;", "<")
+    .replace("&gt;", ">")
+    .replace("&#39;", "'")
+    .replace("&quot;", "\"")
+    .replace("&amp;", "&")
 }
 
 pub fn Picture.find(self, tag: Str, class: Str) -> List<Shape> {

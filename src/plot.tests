@@ -1,3 +1,5 @@
+import ./advice { Goal }
+import ./calendar { Calendar, Run }
 import ./causes
 import ./lives { Outcome }
 import ./picture { Extent, Picture, Shape }
@@ -127,6 +129,26 @@ test "twelve long names neither overlap nor are cut off" {
   for cause in study.causes[..5] {
     expect names.contains("Failed: {cause.name else ""} ({cause.points.size})".replace(" ", ""))
   }
+}
+
+test "the cautions for slips are whole, however many and long their names" {
+  word = each("Mancal ", "LUBRIFICAÇÃO ", "W", "m@%", "摩耗")
+  name = word.repeat(each(1, 120))
+  var records = List.filled_by(20, at => life(500 + at, :running, "{name}{at}").bearing)
+  var late = life(500, :failed, name).bearing
+  if edit late.removal is some(removal) { removal.day -= 50 }
+  records.push(late)
+
+  mill = Calendar([Run { first: 1, last: 9900 }, Run { first: 9990, last: samples.last_day }])
+  goal = Goal { season: 200, target: 80, max_age: 400 }
+  study = Study(records, mill, goal, samples.last_day, overrules: [name])
+  doubts = cautions.list(study)
+  expect doubts.size == 4
+
+  picture = Picture(draw(study))
+  check_nothing_overlaps(picture)
+  expect run_together(picture.find("text", "caution"))
+    == doubts.map(words => "Caution: {words}").join("").replace(" ", "")
 }
 
 test "by cause, a long position doesn't run into its age" {

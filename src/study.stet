@@ -14,6 +14,7 @@ pub type Study {
   pub readonly goal: Goal,
   pub readonly mill: Calendar,
   pub readonly today: Day,
+  pub readonly overrules: List<Text>,  // the reasons whose meanings the shop gave, as typed
   pub readonly lives: List<Life>,
   pub readonly points: List<Point>,  // ranked together, whatever their causes
   pub readonly causes: List<Cause>,
@@ -30,6 +31,7 @@ pub fn Study.new(
   goal: Goal,
   today: Day,
   names: Names? = none,
+  overrules: [Text] = [],
 ) -> Study {
   claim result.goal == goal and identical(result.mill, mill) and result.today == today
   claim result.lives.size == records.size
@@ -103,7 +105,16 @@ pub fn Study.new(
   measured = records.map(bearing => lives.measure(bearing, mill))
   points = ranks.rank(measured)
   if weibull.slope_through(points) is none {
-    return Study { goal, mill, today, lives: measured, points, causes: [], forecasts: [] }
+    return Study {
+      goal,
+      mill,
+      today,
+      overrules,
+      lives: measured,
+      points,
+      causes: [],
+      forecasts: [],
+    }
   }
 
   fitted: List<Cause> = if names is some(given) {
@@ -113,7 +124,7 @@ pub fn Study.new(
   }
 
   forecasts = forecast_all(measured, fitted.map(cause => cause.fit), goal)
-  Study { goal, mill, today, lives: measured, points, causes: fitted, forecasts }
+  Study { goal, mill, today, overrules, lives: measured, points, causes: fitted, forecasts }
 }
 
 // The age limit never changes a rank, a line or a chance, and never takes a mark away.
