@@ -151,9 +151,15 @@ test "the cautions for slips are whole, however many and long their names" {
     == doubts.map(words => "Caution: {words}").join("").replace(" ", "")
 }
 
-test "by cause, a long position doesn't run into its age" {
-  name = each("MANCAL DO ROLO SUPERIOR DO TERNO nº 4, LADO DA COROA", "Wm".repeat(70))
-  study = study_of(samples.worn_and_seized() + [life(1200, :running, name)], causes.Names())
+test "a long position doesn't run into its age, by cause or not" {
+  name = each(
+    "MOENDA 4º TERNO MANCAL ACOPLAMENTO nº 2",
+    "MANCAL DO ROLO SUPERIOR DO TERNO nº 4, LADO DA COROA",
+    "Wm".repeat(70),
+  )
+
+  names: causes.Names? = each(none, causes.Names())
+  study = study_of(samples.worn_and_seized() + [life(1450, :running, name)], names)
   check_nothing_overlaps(Picture(draw(study)))
 }
 
