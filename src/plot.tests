@@ -163,6 +163,21 @@ test "a long position doesn't run into its age, by cause or not" {
   check_nothing_overlaps(Picture(draw(study)))
 }
 
+test "a control character or a wide reason gets its room too" {
+  named = each(life(0, :running, "\0\0\0\0"), samples.failure(5, "W".repeat(20)))
+  names: causes.Names? = each(none, causes.Names())
+  check_nothing_overlaps(Picture(draw(study_of(samples.handbook() + [named], names))))
+}
+
+type Name = List<(Char, Few)> where 1 <= it.size <= 4
+
+test "no position or reason runs into other text or off the page" (name: Name, age: Age) {
+  typed = name.map(((char, times)) => "{char}".repeat(times)).join("")
+  named = each(life(age, :running, typed), samples.failure(age + 1, typed))
+  names: causes.Names? = each(none, causes.Names())
+  check_nothing_overlaps(Picture(draw(study_of(samples.handbook() + [named], names))))
+}
+
 // Leaves out the spaces, since a line can end at one or inside a word.
 fn run_together(texts: [Shape]) -> Text { texts.map(text => text.words).join("").replace(" ", "") }
 
