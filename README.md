@@ -147,8 +147,8 @@ that no row has:
 - The causes are taken to be independent, and each failure to have just the cause that's recorded.
 - Causes that have a constant risk and as many dots have the same line, so only the first one's color
   shows on it.
-- The plot leaves room for names by Helvetica's or Arial's widths. Without `--by-cause`, a long
-  position that's mostly in capitals can run into its age.
+- The plot leaves room for names by Helvetica's or Arial's widths, so in a much wider font they can
+  overlap.
 - A worn bearing stays unmarked when a new one's chance is no better, as when both are under 1%. If
   that leaves none marked, the advice says that the target is missed.
 - The 80% target doesn't weigh any costs, and wear is only stated once the 95% range shows it.

@@ -16,7 +16,9 @@ const details_width = age_width + bar_width + 96.0
 // Returns the drawing and its height. It has two columns if the names leave room for them.
 pub fn draw(study: Study, width: F64) -> (List<Html>, F64) {
   var longest = 0.0
-  for forecast in study.forecasts { longest = max(longest, position_width(forecast, study)) }
+  for forecast in study.forecasts {
+    longest = max(longest, svg.widest(forecast.life.bearing.position))
+  }
 
   room_in_half = (width - column_gap) / 2.0 - details_width
   columns = if longest <= room_in_half { 2 } else { 1 }
@@ -29,12 +31,6 @@ pub fn draw(study: Study, width: F64) -> (List<Html>, F64) {
   }
 
   (parts, 6.0 + F64(rows) * row_height)
-}
-
-// The rough estimate can fall short, but stays so that a plot with one line can be made again.
-fn position_width(forecast: Forecast, study: Study) -> F64 {
-  position = forecast.life.bearing.position
-  if study.is_by_cause() { svg.widest(position) } else { svg.text_width(position) }
 }
 
 // The target only decides anything under wear.
@@ -50,13 +46,7 @@ fn row(forecast: Forecast, study: Study, name_width: F64) -> List<Html> {
   class = if forecast.should_replace { "replace" } else { "keep" }
   bar_left = name_width + age_width
   var parts: List<Html> = [
-    svg.fitted_text(
-      0.0,
-      0.0,
-      name_width,
-      forecast.life.bearing.position,
-      position_width(forecast, study),
-    ),
+    svg.fitted_text(0.0, 0.0, name_width, forecast.life.bearing.position),
     svg.text("quiet end", bar_left - 10.0, 0.0, counted(forecast.life.days, "day")),
     svg.box("track", bar_left, -11.0, bar_width, 13.0),
     svg.box(class, bar_left, -11.0, bar_length(forecast.chance), 13.0),

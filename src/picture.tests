@@ -96,6 +96,7 @@ fn unescaped(words: Str) -> Text {
   words
     .replace("&lt;", "<")
     .replace("&gt;", ">")
+    .replace("&#13;", "\r")
     .replace("&#39;", "'")
     .replace("&quot;", "\"")
     .replace("&amp;", "&")

@@ -54,15 +54,9 @@ pub fn upright_text(class: Str, x: F64, y: F64, words: Str) -> Html {
   "<text class='{class}' transform='translate({px(x)} {px(y)}) rotate(-90)'>{words}</text>\n"
 }
 
-// An estimate, since the viewer chooses the font.
-pub fn text_width(words: Str) -> F64 {
-  F64(unicode.display_width(words)) * if words == words.upper_ascii() { 8.5 } else { 6.8 }
-}
-
 // Squeezes a name that looks too long for its room. If it were cut, two names might read the same.
-// `width` takes the place of the usual estimate.
-pub fn fitted_text(x: F64, y: F64, room: F64, words: Str, width: F64? = none) -> Html {
-  if (width else text_width(words)) <= room { return text("name", x, y, words) }
+pub fn fitted_text(x: F64, y: F64, room: F64, words: Str) -> Html {
+  if widest(words) <= room { return text("name", x, y, words) }
   """
     <text class='name' x='{px(x)}' y='{px(y)}' textLength='{px(room)}' lengthAdjust='spacingAndGlyphs'>{words}</text>
 
@@ -90,7 +84,7 @@ pub fn wrap(words: Str, room: F64) -> List<Text> {
   wrapping.at_spaces(pieces, room, widest)
 }
 
-// Unlike `text_width`, this errs on the wide side, so that any name stays within its room.
+// The viewer chooses the font, so this errs on the wide side, and any name stays within its room.
 pub fn widest(words: Str) -> F64 { words.char_list().sum(char => widest_char(char)) }
 
 fn widest_char(char: Char) -> F64 {
@@ -99,7 +93,8 @@ fn widest_char(char: Char) -> F64 {
     'm' | 'w' | 'M' | 'W' | '@' | '%' => 13.5
     'A'..='Z' | '&' => 10.5
     '!'..='~' => 7.75
-    else => 13.5 * F64(unicode.display_width("{char}"))
+    // A control character has no width in a terminal, but here it's drawn as a space or U+FFFD.
+    else => 13.5 * F64(max(unicode.display_width("{char}"), 1))
   }
 }
 
