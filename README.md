@@ -206,6 +206,11 @@ that the lines and chances have the right values. Those are only tested.
   - The bearing's chance is below a new bearing's, in the whole percents that are shown.
   - Its chance is below the target, or it would pass the age limit.
 - The age limit never changes a rank, a line or a chance, and never takes a mark away.
+- Every installed bearing that would pass the age limit is either marked or listed for the caution,
+  and never both. No other bearing is listed, the oldest comes first, and the caution is given if any
+  is listed. Turning that list into words is only tested.
+- The reasons that are kept for "No row has the reason" change no life, rank, line, chance or mark.
+  The cautions are worked out from the finished study, which the compiler doesn't let them change.
 - The advice begins with "Replace" exactly when a bearing is marked, and its first number is how many
   are. How it splits them between the target and the limit is only tested.
 - The advice never says "No installed bearing is due" while a chance is below the target. But it can
@@ -224,11 +229,14 @@ that the lines and chances have the right values. Those are only tested.
 - Which cause a reason is under, the causes' spelling and order, the constant risk, and that a chance
   is the product of those against each cause. With several causes, each one's ranks and line are
   compared with a study in which the other failures really were healthy.
+- Late failures and empty positions, which are compared with a count made day by day, and finding the
+  reasons that no row has.
 - The other cautions, the rest of the words, and the report, whose tables are compared with a plain
   count.
 - The plot. Tests read its dots, marks and lines back by the labels on its axes, to a quarter of a
   pixel, and read its words, cautions, table and bars too. They check that no text overlaps or leaves
-  the page, with twelve causes and long names. No test shows it in a browser.
+  the page, with twelve causes, long names and names of any characters. No test shows it in a
+  browser.
 - The options, the length of the next season, and saving the plot. That includes that every rule goes
   by `--today`, so that it gives the same report and plot on a later day.
 

@@ -1,7 +1,9 @@
 // Reasons to doubt a study, although its records could be read.
 import printf
-import ./calendar { Day, overlap_on }
-import ./causes { Cause }
+import ./advice { Goal }
+import ./bearings { Bearing }
+import ./calendar { Calendar, Day, overlap_on }
+import ./causes { Cause, Names }
 import ./lives { Life }
 import ./sheet
 import ./study { Study }
@@ -25,6 +27,11 @@ pub fn list(study: Study) -> List<Text> {
     if overlap_on(study.mill.runs, day) {
       result.size > 0 and result[0].starts_with("Two runs overlap from ")
     }
+  }
+
+  // The bearings that would pass the age limit unmarked are never left out.
+  claim if study.goal.max_age is some(limit) and unmarked_past_limit(study).size > 0 {
+    result.has(not_marked(unmarked_past_limit(study), limit))
   }
 
   var found = List<Text>()
@@ -166,6 +173,17 @@ fn long_vacancies(study: Study) -> List<Vacancy> {
 
 // The installed bearings that would pass the age limit but aren't marked, oldest first.
 fn unmarked_past_limit(study: Study) -> List<Life> {
+  claim every at in 1..result.size { result[at - 1].days >= result[at].days }
+  claim every life: Life {
+    result.has(life)
+      == (study.goal.would_pass_limit(life.days)
+        and if study.causes.is_empty() {
+          study.lives.has(life) and life.outcome is :running
+        } else {
+          study.forecasts.any(each => each.life == life and not each.should_replace)
+        })
+  }
+
   // Without a fit there are no forecasts, and so no marks.
   unmarked = if study.causes.is_empty() {
     study.lives.filter(life => life.outcome is :running)
@@ -176,6 +194,28 @@ fn unmarked_past_limit(study: Study) -> List<Life> {
   unmarked
     .filter(life => study.goal.would_pass_limit(life.days))
     .sorted_by(life => (-life.days, life.bearing.line))
+}
+
+// Every installed bearing that would pass the age limit is either marked or named, and never both.
+// No other bearing is named.
+pub proof fn is_marked_or_named(
+  records: [Bearing],
+  mill: Calendar,
+  goal: Goal,
+  today: Day,
+  names: Names?,
+  overrules: [Text],
+) {
+  claim if Study(records, mill, goal, today, names, overrules) returns study {
+    (every life in unmarked_past_limit(study) { study.lives.has(life) })
+      and every life in study.lives {
+        unmarked_past_limit(study).has(life)
+          == (life.outcome is :running
+            and goal.max_age is some(limit)
+            and life.days + goal.season > limit
+            and not study.forecasts.any(each => each.life == life and each.should_replace))
+      }
+  }
 }
 
 fn not_marked(lives: [Life], limit: Int) -> Text {

@@ -134,9 +134,17 @@ pub proof fn limit_only_adds_marks(
   goal: Goal,
   today: Day,
   names: Names?,
+  overrules: [Text],
 ) {
-  claim if Study(records, mill, Goal { ..goal, max_age: none }, today, names) returns plain {
-    if Study(records, mill, goal, today, names) returns limited {
+  claim if Study(
+    records,
+    mill,
+    Goal { ..goal, max_age: none },
+    today,
+    names,
+    overrules,
+  ) returns plain {
+    if Study(records, mill, goal, today, names, overrules) returns limited {
       identical(limited.points, plain.points)
         and identical(limited.causes, plain.causes)
         and every before in plain.forecasts {
@@ -146,6 +154,26 @@ pub proof fn limit_only_adds_marks(
             }
           }
         }
+    }
+  }
+}
+
+// The overrules are only kept for a caution, and change no life, rank, line, chance or mark.
+pub proof fn overrules_are_only_kept(
+  records: [Bearing],
+  mill: Calendar,
+  goal: Goal,
+  today: Day,
+  names: Names?,
+  overrules: [Text],
+) {
+  claim if Study(records, mill, goal, today, names) returns plain {
+    if Study(records, mill, goal, today, names, overrules) returns kept {
+      kept.overrules == overrules
+        and identical(kept.lives, plain.lives)
+        and identical(kept.points, plain.points)
+        and identical(kept.causes, plain.causes)
+        and identical(kept.forecasts, plain.forecasts)
     }
   }
 }
