@@ -37,3 +37,23 @@ awk -F, -v OFS=, '
 told=$(sed -n 's/^Replace \([0-9]*\) bearings: .* more that would pass 1500 days\.$/\1/p' report)
 [ "$(grep -c ' replace$' report)" = "$told" ]
 [ "$(grep -c '>replace<' plot.svg)" = "$told" ]
+
+# Every failure is dated in December, and every position then waits a year for its next bearing.
+awk 'BEGIN {
+  print "position,installed,removed,reason"
+  for (i = 0; i < 100000; i++) {
+    print "P" i ",2000-01-10," 2001 + i % 18 "-12-10,wear"
+    print "P" i "," 2002 + i % 18 "-12-10,,"
+  }
+}' > slips.csv
+
+# Each of those bearings would pass the limit, so it's either marked or named.
+"$PROGRAM" slips.csv runs.csv --season 2 --max-age 1 --healthy desgate -o plot.svg > report
+named=$(grep '^Caution: Not marked' report | grep -o ' P[0-9]*[,.]' | wc -l)
+marked=$(grep ' replace$' report | wc -l)
+[ $((named + marked)) = 100000 ]
+for shown in report plot.svg; do
+  grep -q 'last ran: 100000 of 100000, first on line 2\.' $shown
+  [ "$(grep -c 'stands empty for 215 running days' $shown)" = 100000 ]
+  grep -q 'No row has the reason .*desgate' $shown
+done
