@@ -155,14 +155,14 @@ that no row has:
 - The season comes from the record's last 365 days even if the record is shorter. So a record of 20
   days gives a season of 20 days, with no caution.
 - There's a caution for more than 240 days in a row with no run. While a bearing is installed, that
-  includes the days from the last listed run to today. Runs that are less out of date only get a caution
-  if they make a failure late.
+  includes the days from the last listed run to today. Runs that are less out of date only get a
+  caution if they make a failure late.
 - A late failure's life is still counted to its removal, since the records can't say when it failed.
   So the line can still show wear that isn't there.
 - A run with the wrong year in both dates is only noticed if it overlaps another, leaves such a gap or
   makes a failure late. A run that's long before every bearing gets no caution.
 - The days before a position's first bearing aren't checked, so a wrong year in its first installation,
-  or a missing first row, gets no caution.
+  or a missing first row, can pass with no caution.
 - A position that's no longer used, or was renamed, still stands empty after its last removal.
 - Rows that are caught between two stray quotes are refused, but one that also lacks cells passes for
   a note.
@@ -209,8 +209,9 @@ that the lines and chances have the right values. Those are only tested.
 - Every installed bearing that would pass the age limit is either marked or listed for the caution,
   and never both. No other bearing is listed, the oldest comes first, and the caution is given if any
   is listed. Turning that list into words is only tested.
-- The reasons that are kept for "No row has the reason" change no life, rank, line, chance or mark.
-  The cautions are worked out from the finished study, which the compiler doesn't let them change.
+- A caution changes no life, rank, line, chance, mark or advice. The compiler only lets the cautions
+  read those, and it's proved that the reasons kept for "No row has the reason" change none of the
+  first five. That they don't change the advice's words is only tested.
 - The advice begins with "Replace" exactly when a bearing is marked, and its first number is how many
   are. How it splits them between the target and the limit is only tested.
 - The advice never says "No installed bearing is due" while a chance is below the target. But it can
