@@ -1,66 +1,60 @@
 # Notes
 
-## Open questions for the owner
-None.
-
 ## Rules that must always hold
 1. A day when the mill stood idle never counts toward a bearing's life, and a day when it ran counts
    once.
-2. A bearing that's still running, or was removed healthy, is never plotted as a failure. Every
-   bearing that ran and failed is.
-3. Bearings that haven't failed still count in the ranks of those that did.
-4. We're never told to replace a bearing for its age unless the fit, or some cause's, shows risk
-   rising with age, and a new bearing would have a better chance against all causes. That goes for
-   the age limit too.
-5. If there's a fit, every installed bearing is shown with just one chance, which allows for the days
-   it has already run.
-6. A record that can't be understood is refused, with its line. It's never guessed at or skipped.
-7. With `--today`, the same records and options give the same report and plot on any later day.
-8. No accepted run is longer than 365 days, counting both dates, and runs that overlap never pass
-   without a caution.
-9. Each line accounts for its failures: (age / η)^β, summed over all bearings, equals the number of
+2. Every bearing that ran and failed is one dot, which by cause is under exactly one cause. A bearing
+   that's still running, or was removed healthy, is never a dot, but it counts in the dots' ranks.
+3. Each line accounts for its failures: (age / η)^β, summed over all bearings, equals the number of
    its dots.
-10. By cause, every failure that ran is one dot, under exactly one cause, and every cause counts: no
-    bearing's chance is above its chance against any one cause.
-11. With just one cause, the ranks, chances and marks are the same as without `--by-cause`.
-12. The age limit never changes a rank, a line or a chance, and never takes a mark away.
-13. When we're told to replace some number of bearings, just that many are marked.
-14. A caution never changes a life, a rank, a line, a chance, a mark or the advice.
-15. Every installed bearing that would pass the age limit is either marked or named in the caution,
-    and never both.
+4. If there's a fit, every installed bearing is shown with just one chance. It allows for the days
+   that the bearing has already run, and is never above its chance against any one cause.
+5. We're never told to replace a bearing for its age, even by the age limit, unless some line shows
+   risk rising with age and a new bearing would have a better chance against all causes.
+6. When we're told to replace some number of bearings, just that many are marked.
+7. The age limit never changes a rank, a line or a chance, and never takes a mark away. Every
+   installed bearing that would pass it is either marked or named in a caution, and never both.
+8. With just one cause, the ranks, chances and marks are the same with and without `--by-cause`.
+9. A caution never changes a life, a rank, a line, a chance, a mark or the advice.
+10. A record that can't be understood is refused, with its line. It's never guessed at or skipped.
+11. No accepted run is longer than 365 days, counting both dates, and runs that overlap never pass
+    without a caution.
+12. With `--today`, the same records and options give the same report and plot on any later day.
 
 ## Other rules
-- The days of installation and removal both count if the mill ran, so the day of a swap counts for
-  both bearings.
-- An installed bearing's age runs to the last running day that's listed.
-- A bearing with no running days is left out of the ranks and the fit. If it failed, a caution says so.
-- At equal ages, failures are ranked before bearings that hadn't failed.
-- A fit needs failures at two different ages, whatever their causes. Without one, the lives and points
-  are still shown, but no chances are, and the command succeeds.
-- Chances are rounded down to whole percents, and are never above 99%. The advice goes by that number.
-- A fitted age above 99,999 days is shown as "over 99999 days". A slope from 100 up has no decimals.
-- A date after today (in UTC) is refused, so a planned season can't age a bearing.
-- Two bearings in one position at the same time are refused. Two stays may share the day of a swap.
-  So if a bearing went in and came out on one day, a repeat of its row counts, with a caution.
+### The files
 - The headings are the first row that isn't blank. Only a column that's used has to be headed once.
 - A quoted cell may have several lines. It's refused if two lines would be whole rows without its
   quotes, or if it has a row's worth of cells with a date among them. That's taken for rows caught
   between two stray quotes, such as ditto marks.
+- Two bearings in one position at the same time are refused, but two stays may share the day of a
+  swap. So if a bearing went in and came out on one day, a repeat of its row counts, with a caution.
 - `--failure` and `--healthy` overrule the known reasons. Giving one reason to both is refused.
 - The plot is never saved over either of the input files.
-- There are cautions for each line with fewer than 10 plotted failures and then, if any line shows
-  wear, for a target that even a new bearing misses. The cautions for likely slips come last.
+
+### Lives, ranks and figures
+- The days of installation and removal both count if the mill ran, so the day of a swap counts for
+  both bearings. An installed bearing's age runs to the last running day that's listed.
+- A bearing with no running days is left out of the ranks and the fit.
+- At equal ages, failures are ranked before bearings that hadn't failed.
+- Without a fit, the lives and the dots are still shown, and so is any age limit. No chances are, and
+  the command succeeds.
+- Chances are rounded down to whole percents, and are never above 99%.
+- A fitted age above 99,999 days is shown as "over 99999 days". A slope from 100 up has no decimals.
+- The advice only names the age limit if some bearing is marked for that alone. One that's also below
+  the target is counted as below the target.
+
+### Causes
+- A cause is spelled as in its first NAME, or else its first dot in the file. Causes come in order of
+  most dots, and then of their first dot in the file. One with no dot isn't shown.
+- In `--cause`, spaces around REASON and NAME are dropped, and two names that differ only in case or
+  accents are the same name. A wrong `--cause` is refused even if there's no fit.
+
+### Cautions
+- There's a caution if a bearing failed with no running days, for each line with fewer than 10 dots,
+  and then, if any line shows wear, for a target that even a new bearing misses.
 - A failure that's dated on a running day is never late, even on a season's first day.
 - If several bearings come out of a position on one day and leave it empty, there's one caution. It's
   for the last to go in, or else the last in the file.
 - Empty positions with one date of removal, and unmarked bearings of one age, come as in the file.
 - Reasons that no row has come in the order given, as first spelled. No row has a blank reason.
-- A cause is spelled as in its first NAME, or else its first dot in the file. Causes come in order of
-  most dots, and then of their first dot in the file. One with no dot isn't shown.
-- In `--cause`, spaces around REASON and NAME are dropped, and two names that differ only in case or
-  accents are the same name. A wrong `--cause` is refused even if there's no fit.
-- A bearing would pass the age limit if its age plus the next season's running days is more than the
-  limit. Where rule 4 allows, it's then marked "replace", even if its chance meets the target.
-- The advice only names the age limit if some bearing is marked for that alone. One that's also below
-  the target is counted as below the target.
-- With `--max-age`, the figures end with "Age limit", even if there's no fit.
