@@ -3,68 +3,25 @@ import server/scenarios {
   CommandResult, check_all_or_nothing, move_clock, read_file, run_command, start_command,
   write_file,
 }
-
-// Two seasons of 200 days, with a stop of 10 days for rain in the second.
-const sample_runs = """
-  from,to
-  2018-05-01,2018-11-16
-  2019-05-01,2019-05-31
-  2019-06-11,2019-11-26
-  """
-
-const sample_bearings = """
-  position,installed,removed,reason
-  A,2018-03-01,2019-05-20,seized
-  A,2019-05-20,,
-  B,2018-03-01,2019-06-30,spalling
-  B,2019-06-30,,
-  C,2018-03-01,2019-07-20,spalling
-  C,2020-01-10,,
-  D,2018-03-01,2019-02-01,overhaul
-  D,2019-02-01,,
-  E,2018-03-01,2019-08-19,wear
-  """
+import ./command/records {
+  bearings_example, example_runs, four_seasons, mounting_example, sample_bearings, sample_runs,
+  ten_positions, three_removals, two_that_seized, worn_and_seized, worn_rolls,
+}
 
 // The scene begins at noon on 2020-01-20, in the off-season after the samples' last run.
-fn with_mill(scene: fn()) {
+pub fn with_mill(scene: fn()) {
   scenarios.run(main, autostart: false, files: [("b", sample_bearings), ("r", sample_runs)], () => {
     move_clock(Moment.from_seconds(1_579_521_600) - Clock.now())
     scene()
   })
 }
 
-// Four seasons of 214 days.
-const four_seasons = """
-  from,to
-  2023-05-01,2023-11-30
-  2024-05-01,2024-11-30
-  2025-05-01,2025-11-30
-  2026-05-01,2026-11-30
-
-  """
-
-const worn_rolls = """
-  position,installed,removed,reason
-  Roll 1,2023-03-01,2025-05-02,wear
-  Roll 1,2025-05-02,,
-  Roll 2,2023-03-01,2025-09-09,wear
-  Roll 2,2025-09-09,,
-  Roll 3,2023-03-01,2026-05-08,wear
-  Roll 3,2026-05-08,,
-  Roll 4,2023-03-01,2026-07-17,wear
-  Roll 4,2026-07-17,,
-  Roll 5,2023-03-01,2026-10-05,wear
-  Roll 5,2026-10-05,,
-  Roll 6,2023-03-01,,
-
-  """
-
 // The scene begins on the simulated clock's own first day, which is 2027-03-01.
-fn with_records(shop: Str, mill: Str, scene: fn()) {
+pub fn with_records(shop: Str, mill: Str, scene: fn()) {
   scenarios.run(main, autostart: false, files: [("b.csv", shop), ("r.csv", mill)], scene)
 }
 
-fn refusal(exit_code: u8, message: Str) -> CommandResult {
+pub fn refusal(exit_code: u8, message: Str) -> CommandResult {
   CommandResult { exit_code, stderr: "bearing-life: {message}\n" }
 }
 
@@ -656,32 +613,6 @@ test "a reader that goes away ends the command with 141" with scenarios {
   })
 }
 
-const worn_and_seized = """
-  position,installed,removed,reason
-  A,2023-03-01,2023-05-03,seized
-  A,2023-05-03,2025-10-31,wear
-  A,2025-10-31,,
-  B,2023-03-01,2026-06-27,wear
-  B,2026-06-27,2026-07-05,seized
-  B,2026-07-05,,
-  C,2023-03-01,2025-07-31,wear
-  C,2025-07-31,,
-  D,2023-03-01,2026-09-15,wear
-  D,2026-09-15,2026-09-16,seized
-  D,2026-09-16,,
-  E,2023-03-01,2023-05-21,seized
-  E,2023-05-21,,
-  F,2023-03-01,2026-05-18,wear
-  F,2026-05-18,,
-  G,2023-03-01,,
-  H,2023-03-01,2023-11-30,preventive
-  H,2023-11-30,,
-  I,2023-03-01,2023-05-06,seized
-  I,2023-05-06,2026-08-11,wear
-  I,2026-08-11,,
-
-  """
-
 test "by cause, wear shows beside early failures" with scenarios {
   expected = """
     Wear and early failures
@@ -1159,17 +1090,6 @@ test "a cause's name can be another reason, and isn't looked up again" with scen
   })
 }
 
-const three_removals = """
-  position,installed,removed,reason
-  A,2023-03-01,2024-07-25,wear
-  A,2024-07-25,,
-  B,2023-03-01,2025-07-11,preventive
-  B,2025-07-11,,
-  C,2023-03-01,2024-11-02,seized
-  C,2024-11-02,,
-
-  """
-
 test "--cause is only for a reason that means failure" with scenarios {
   (reason, more) = each(("preventive", ""), ("noise", ""), ("seized", " --healthy seized"))
   with_records(three_removals, four_seasons, () => {
@@ -1195,10 +1115,6 @@ test "--cause needs one = with text on both sides" with scenarios {
   })
 }
 
-const bearings_example: [u8] = embed "../example/bearings.csv"
-const mounting_example: [u8] = embed "../example/mounting.csv"
-const example_runs: [u8] = embed "../example/runs.csv"
-
 test "README.md's example has wear that one line misses" with scenarios {
   with_records("", "", () => {
     write_file("b.csv", mounting_example)
@@ -1216,30 +1132,6 @@ test "README.md's example has wear that one line misses" with scenarios {
       """)
   })
 }
-
-const ten_positions = """
-  position,installed,removed,reason
-  Shredder,2023-03-01,2026-08-27,wear
-  Shredder,2026-08-27,,
-  Knife,2023-03-01,2026-05-13,wear
-  Knife,2026-05-13,,
-  Fan,2023-03-01,2026-10-17,wear
-  Fan,2026-10-17,,
-  Pump,2023-03-01,2025-10-07,wear
-  Pump,2025-10-07,,
-  Roll 1,2023-03-01,2026-06-30,wear
-  Roll 1,2026-06-30,,
-  Roll 2,2023-03-01,2025-05-09,preventive
-  Roll 2,2025-05-09,,
-  Roll 3,2023-03-01,2025-06-28,preventive
-  Roll 3,2025-06-28,,
-  Roll 4,2023-03-01,2025-07-30,wear
-  Roll 4,2025-07-30,,
-  Carrier,2023-03-01,,
-  Gearbox,2023-03-01,2024-05-17,preventive
-  Gearbox,2024-05-17,,
-
-  """
 
 const limited_to_552 = """
   Wear: risk rises with age
@@ -1379,17 +1271,6 @@ test "--max-age goes by the season and the target that were set" with scenarios 
       == CommandResult { stdout: "{expected}Failures, as plotted{unchanged}" }
   })
 }
-
-const two_that_seized = """
-  Sieve,2023-03-01,2023-05-03,seized
-  Sieve,2023-05-03,2023-05-26,seized
-  Sieve,2023-05-26,2026-07-01,wear
-  Sieve,2026-07-01,,
-  Crane,2023-03-01,2023-05-09,seized
-  Crane,2023-05-09,2025-09-17,preventive
-  Crane,2025-09-17,,
-
-  """
 
 test "--max-age works by cause, and mounting is still mentioned" with scenarios {
   expected = """
