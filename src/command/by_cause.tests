@@ -1,7 +1,7 @@
 // Fitting each cause apart, with --by-cause and --cause.
 import server/scenarios { CommandResult, read_file, run_command }
 import ../main { refusal, with_records }
-import ./records { four_seasons, three_removals, worn_and_seized }
+import ./records { four_seasons, mostly_seized, three_removals, worn_and_seized }
 
 // ## The options
 
@@ -115,26 +115,6 @@ test "by cause, wear shows beside early failures" with scenarios {
 }
 
 test "by cause, a steep line that could be luck marks no bearing" with scenarios {
-  shop = """
-    position,installed,removed,reason
-    A,2023-03-01,2023-05-02,seized
-    A,2023-05-02,2025-06-22,spalling
-    A,2025-06-22,,
-    B,2023-03-01,2023-05-11,seized
-    B,2023-05-11,,
-    C,2023-03-01,2026-11-04,spalling
-    C,2026-11-04,,
-    D,2023-03-01,2023-05-05,seized
-    D,2023-05-05,2023-06-03,seized
-    D,2023-06-03,,
-    E,2023-03-01,2026-06-17,spalling
-    E,2026-06-17,,
-    F,2023-03-01,2025-11-30,preventive
-    F,2025-11-30,2026-06-28,preventive
-    F,2026-06-28,,
-
-    """
-
   expected = """
     Early failures: risk falls with age
     Don't replace bearings for their age. Look at mounting, alignment and lubrication.
@@ -196,7 +176,7 @@ test "by cause, a steep line that could be luck marks no bearing" with scenarios
 
     """
 
-  with_records(shop, four_seasons, () => {
+  with_records(mostly_seized, four_seasons, () => {
     expect run_command("b.csv r.csv --today 2027-01-05 --by-cause")
       == CommandResult { stdout: expected }
   })

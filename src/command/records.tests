@@ -75,6 +75,27 @@ pub const worn_and_seized = """
 
   """
 
+// Four bearings seized within weeks, and three spalled, which is too few to show wear.
+pub const mostly_seized = """
+  position,installed,removed,reason
+  A,2023-03-01,2023-05-02,seized
+  A,2023-05-02,2025-06-22,spalling
+  A,2025-06-22,,
+  B,2023-03-01,2023-05-11,seized
+  B,2023-05-11,,
+  C,2023-03-01,2026-11-04,spalling
+  C,2026-11-04,,
+  D,2023-03-01,2023-05-05,seized
+  D,2023-05-05,2023-06-03,seized
+  D,2023-06-03,,
+  E,2023-03-01,2026-06-17,spalling
+  E,2026-06-17,,
+  F,2023-03-01,2025-11-30,preventive
+  F,2025-11-30,2026-06-28,preventive
+  F,2026-06-28,,
+
+  """
+
 // One bearing wore out, one seized, and one came out healthy.
 pub const three_removals = """
   position,installed,removed,reason
