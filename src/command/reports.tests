@@ -1,0 +1,214 @@
+// Reports with one line for all the failures, or with no fit.
+import server/scenarios { CommandResult, run_command }
+import ../main { with_mill, with_records }
+import ./records { four_seasons }
+
+test "one failure gives lives, but no chances" with scenarios {
+  with_mill(() => {
+    report = run_command("b r --healthy spalling --healthy wear").stdout
+    expect report.starts_with("Too few failures to fit a line\n")
+    expect report.contains("Service lives") and not report.contains("Chance")
+  })
+}
+
+// The figures were also worked out apart from the program.
+test "the report" with scenarios {
+  expected = """
+    Wear: risk rises with age
+    Replace 3 bearings whose chance of lasting the next season is below 80%.
+    Caution: The line rests on only 4 failures, so the chances are rough.
+    Caution: C stands empty for 129 running days after 2019-07-20. Check for a missing row or a wrong date.
+    Caution: E stands empty for 99 running days after 2019-08-19. Check for a missing row or a wrong date.
+
+    Failed                  4
+    Removed healthy         1
+    Still installed         4
+    Last running day        2019-11-26
+    Slope (β)               9.24
+    95% range of the slope  3.75 to 18.07
+    10% fail by (B10)       215 days
+    63.2% fail by (η)       274 days
+    Next season             200 days
+    A new bearing's chance  94%
+
+    Chance of lasting the next season
+    Position  Days  Chance
+    D          200     <1%  replace
+    A          181     <1%  replace
+    B          150     <1%  replace
+    C            0     94%
+
+    Failures, as plotted
+    Position  Days  Adjusted rank  Failed by then
+    A          220           1.80           17.9%
+    B          251           3.60           39.3%
+    C          271           5.40           60.7%
+    E          301           7.20           82.1%
+
+    Service lives, in running days
+    Position  Installed   Removed     Outcome             Days
+    C         2020-01-10              still running          0
+    B         2019-06-30              still running        150
+    A         2019-05-20              still running        181
+    D         2018-03-01  2019-02-01  healthy (overhaul)   200
+    D         2019-02-01              still running        200
+    A         2018-03-01  2019-05-20  failed (seized)      220
+    B         2018-03-01  2019-06-30  failed (spalling)    251
+    C         2018-03-01  2019-07-20  failed (spalling)    271
+    E         2018-03-01  2019-08-19  failed (wear)        301
+
+    """
+
+  with_mill(() => {
+    expect run_command("b r") == CommandResult { stdout: expected }
+  })
+}
+
+test "eight bearings that outlived two failures have good chances" with scenarios {
+  shop = """
+    position,installed,removed,reason
+    Roll 1,2023-03-01,2025-07-11,wear
+    Roll 1,2025-07-11,,
+    Roll 2,2023-03-01,2025-10-19,wear
+    Roll 2,2025-10-19,,
+    Roll 3,2023-03-01,,
+    Roll 4,2023-03-01,,
+    Roll 5,2023-03-01,,
+    Roll 6,2023-03-01,,
+    Roll 7,2023-03-01,,
+    Roll 8,2023-03-01,,
+    Roll 9,2023-03-01,,
+    Roll 10,2023-03-01,,
+
+    """
+
+  expected = """
+    No clear link between age and risk
+    These records give no reason to replace a bearing for its age.
+    Caution: The line rests on only 2 failures, so the chances are rough.
+
+    Failed                  2
+    Removed healthy         0
+    Still installed         10
+    Last running day        2026-11-30
+    Slope (β)               1.43
+    95% range of the slope  0.10 to 5.40
+    10% fail by (B10)       529 days
+    63.2% fail by (η)       2547 days
+    Next season             214 days
+    A new bearing's chance  97%
+
+    Chance of lasting the next season
+    Position  Days  Chance
+    Roll 3     856     92%
+    Roll 4     856     92%
+    Roll 5     856     92%
+    Roll 6     856     92%
+    Roll 7     856     92%
+    Roll 8     856     92%
+    Roll 9     856     92%
+    Roll 10    856     92%
+    Roll 1     357     94%
+    Roll 2     257     94%
+
+    Failures, as plotted
+    Position  Days  Adjusted rank  Failed by then
+    Roll 1     500           1.18            7.1%
+    Roll 2     600           2.36           16.6%
+
+    Service lives, in running days
+    Position  Installed   Removed     Outcome        Days
+    Roll 2    2025-10-19              still running   257
+    Roll 1    2025-07-11              still running   357
+    Roll 1    2023-03-01  2025-07-11  failed (wear)   500
+    Roll 2    2023-03-01  2025-10-19  failed (wear)   600
+    Roll 3    2023-03-01              still running   856
+    Roll 4    2023-03-01              still running   856
+    Roll 5    2023-03-01              still running   856
+    Roll 6    2023-03-01              still running   856
+    Roll 7    2023-03-01              still running   856
+    Roll 8    2023-03-01              still running   856
+    Roll 9    2023-03-01              still running   856
+    Roll 10   2023-03-01              still running   856
+
+    """
+
+  with_records(shop, four_seasons, () => {
+    expect run_command("b.csv r.csv --today 2027-01-05") == CommandResult { stdout: expected }
+  })
+}
+
+test "a bad batch gets the likeliest line, and a caution" with scenarios {
+  shop = """
+    position,installed,removed,reason
+    Roll 1,2023-03-01,2023-05-11,seized
+    Roll 1,2023-05-11,,
+    Roll 2,2023-03-01,2023-05-12,seized
+    Roll 2,2023-05-12,,
+    Roll 3,2023-03-01,2023-05-14,seized
+    Roll 3,2023-05-14,,
+    Roll 4,2023-03-01,,
+    Roll 5,2023-03-01,,
+    Roll 6,2023-03-01,,
+    Roll 7,2023-03-01,,
+    Roll 8,2023-03-01,,
+    Roll 9,2023-03-01,,
+
+    """
+
+  expected = """
+    Early failures: risk falls with age
+    Don't replace bearings for their age. Look at mounting, alignment and lubrication.
+    Caution: The line rests on only 3 failures, so the chances are rough.
+    Caution: A line through the points doesn't agree with all the lives. Look for a bad batch, or a second cause.
+
+    Failed                  3
+    Removed healthy         0
+    Still installed         9
+    Last running day        2026-11-30
+    Slope (β)               0.18
+    95% range of the slope  0.03 to 0.52
+    10% fail by (B10)       3.3 days
+    63.2% fail by (η)       over 99999 days
+    Next season             214 days
+    A new bearing's chance  79%
+
+    Chance of lasting the next season
+    Position  Days  Chance
+    Roll 4     856     98%
+    Roll 5     856     98%
+    Roll 6     856     98%
+    Roll 7     856     98%
+    Roll 8     856     98%
+    Roll 9     856     98%
+    Roll 1     846     98%
+    Roll 2     845     98%
+    Roll 3     843     98%
+
+    Failures, as plotted
+    Position  Days  Adjusted rank  Failed by then
+    Roll 1      11           1.00            5.6%
+    Roll 2      12           2.00           13.7%
+    Roll 3      14           3.00           21.8%
+
+    Service lives, in running days
+    Position  Installed   Removed     Outcome          Days
+    Roll 1    2023-03-01  2023-05-11  failed (seized)    11
+    Roll 2    2023-03-01  2023-05-12  failed (seized)    12
+    Roll 3    2023-03-01  2023-05-14  failed (seized)    14
+    Roll 3    2023-05-14              still running     843
+    Roll 2    2023-05-12              still running     845
+    Roll 1    2023-05-11              still running     846
+    Roll 4    2023-03-01              still running     856
+    Roll 5    2023-03-01              still running     856
+    Roll 6    2023-03-01              still running     856
+    Roll 7    2023-03-01              still running     856
+    Roll 8    2023-03-01              still running     856
+    Roll 9    2023-03-01              still running     856
+
+    """
+
+  with_records(shop, four_seasons, () => {
+    expect run_command("b.csv r.csv --today 2027-01-05") == CommandResult { stdout: expected }
+  })
+}
