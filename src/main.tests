@@ -1,11 +1,10 @@
-// Runs the real main on a simulated machine, and tests how it writes its output and survives
-// damaged input. The rest of the command's tests are in command/, which has a file for each
-// subject.
+// Runs the real main on a simulated machine. The tests here are of its output and of damaged input.
+// The others are in command/, which has a file for each subject.
 import server/scenarios {
   CommandResult, check_all_or_nothing, move_clock, read_file, run_command, start_command,
   write_file,
 }
-import ./command/records { sample_bearings, sample_runs }
+import ./command/records { four_seasons, sample_bearings, sample_runs }
 
 // ## Running the command
 
@@ -41,6 +40,14 @@ test "the plot never replaces the records" with scenarios {
   with_mill(() => {
     expect run_command("b r -o {name}") == refusal(2, "the plot would overwrite {name}")
     expect read_file("b") == sample_bearings and read_file("r") == sample_runs
+  })
+}
+
+test "the plot doesn't replace the runs under another spelling of their path" with scenarios {
+  with_records("position,installed,removed,reason\nFan,2023-03-01,,\n", four_seasons, () => {
+    expect run_command("b.csv r.csv --today 2027-01-05 -o ./r.csv")
+      == refusal(2, "the plot would overwrite ./r.csv")
+    expect read_file("r.csv") == four_seasons
   })
 }
 

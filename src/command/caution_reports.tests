@@ -5,6 +5,51 @@ import ./records { four_seasons, ten_positions, worn_rolls }
 
 // ## Their order
 
+test "a missing season comes before a repeated row and a failure that never ran" with scenarios {
+  shop = """
+    position,installed,removed,reason
+    Fan,2023-03-01,2024-06-10,seized
+    Fan,2024-06-10,2024-06-10,overhaul
+    Fan,2024-06-10,2024-06-10,overhaul
+    Fan,2024-06-10,,
+    Pump,2023-02-01,2023-03-01,broken
+    Pump,2023-03-01,,
+
+    """
+
+  mill = four_seasons.replace("2025-05-01,2025-11-30\n", "")
+  expected = """
+    Too few failures to fit a line
+    A line needs failures at two different ages, so no chances are given.
+    Caution: No running days are listed from 2024-12-01 to 2026-04-30. If the mill ran then, the lives are too short.
+    Caution: Line 4 repeats an earlier row, and is counted as another bearing.
+    Caution: 1 bearing failed with no running days, and can't be plotted.
+
+    Failed            2
+    Removed healthy   2
+    Still installed   2
+    Last running day  2026-11-30
+
+    Failures, as plotted
+    Position  Days  Adjusted rank  Failed by then
+    Fan        255           1.50           22.2%
+
+    Service lives, in running days
+    Position  Installed   Removed     Outcome             Days
+    Pump      2023-02-01  2023-03-01  failed (broken)        0
+    Fan       2024-06-10  2024-06-10  healthy (overhaul)     1
+    Fan       2024-06-10  2024-06-10  healthy (overhaul)     1
+    Fan       2023-03-01  2024-06-10  failed (seized)      255
+    Fan       2024-06-10              still running        388
+    Pump      2023-03-01              still running        642
+
+    """
+
+  with_records(shop, mill, () => {
+    expect run_command("b.csv r.csv --today 2027-01-05") == CommandResult { stdout: expected }
+  })
+}
+
 test "the cautions for slips come in order, even without a fit" with scenarios {
   shop = """
     position,installed,removed,reason
@@ -331,6 +376,44 @@ test "each time that a position stands empty, it gets a caution" with scenarios 
     Roll 1    2023-03-01  2026-08-10  failed (wear)          744
     Roll 2    2023-03-01  2026-11-23  failed (wear)          849
     Shredder  2023-03-01              still running          856
+
+    """
+
+  with_records(shop, four_seasons, () => {
+    expect run_command("b.csv r.csv --today 2027-01-05") == CommandResult { stdout: expected }
+  })
+}
+
+test "if two bearings come out on one day, the caution is for the last to go in" with scenarios {
+  shop = """
+    position,installed,removed,reason
+    PUMP,2026-09-01,2026-09-01,overhaul
+    Pump,2023-03-01,2026-09-01,overhaul
+    Fan,2023-03-01,2025-05-01,wear
+    Fan,2025-05-01,,
+
+    """
+
+  expected = """
+    Too few failures to fit a line
+    A line needs failures at two different ages, so no chances are given.
+    Caution: PUMP stands empty for 90 running days after 2026-09-01. Check for a missing row or a wrong date.
+
+    Failed            1
+    Removed healthy   2
+    Still installed   1
+    Last running day  2026-11-30
+
+    Failures, as plotted
+    Position  Days  Adjusted rank  Failed by then
+    Fan        429           1.67           31.1%
+
+    Service lives, in running days
+    Position  Installed   Removed     Outcome             Days
+    PUMP      2026-09-01  2026-09-01  healthy (overhaul)     1
+    Fan       2025-05-01              still running        428
+    Fan       2023-03-01  2025-05-01  failed (wear)        429
+    Pump      2023-03-01  2026-09-01  healthy (overhaul)   766
 
     """
 

@@ -25,6 +25,50 @@ test "the shop says what its own reasons mean" with scenarios {
   })
 }
 
+test "a reason that isn't known is refused with its line" with scenarios {
+  shop = """
+    position,installed,removed,reason
+    Fan,2023-03-01,2024-06-10,wear
+    Fan,2024-06-10,2025-07-01,noise
+
+    """
+
+  with_records(shop, four_seasons, () => {
+    expect run_command("b.csv r.csv --today 2027-01-05")
+      == refusal(1, `b.csv:3: is "noise" a failure? Name it with --failure or --healthy`)
+  })
+}
+
+test "two bearings can't be in one position at once" with scenarios {
+  shop = """
+    position,installed,removed,reason
+    Fan,2023-03-01,,
+    Pump,2023-03-01,,
+    FAN,2025-02-01,,
+
+    """
+
+  with_records(shop, four_seasons, () => {
+    expect run_command("b.csv r.csv --today 2027-01-05")
+      == refusal(1, `b.csv:4: "FAN" still held the bearing from line 2`)
+  })
+}
+
+test "ditto marks can't hide a row" with scenarios {
+  shop = """
+    position,installed,removed,reason,note
+    Fan,2023-03-01,,,new
+    Pump,2023-03-01,,,"
+    Knife,2023-03-01,,,"
+
+    """
+
+  with_records(shop, four_seasons, () => {
+    expect run_command("b.csv r.csv --today 2027-01-05")
+      == refusal(1, `b.csv:3: a quote in this row runs on into the rows below`)
+  })
+}
+
 // ## The runs
 
 const too_long = "the run lasts more than 365 days. Check the years, or split the run if the mill really never stopped"
