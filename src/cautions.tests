@@ -1,4 +1,3 @@
-import random
 import ./advice { Goal }
 import ./bearings { Bearing }
 import ./calendar { Calendar, Run }
@@ -6,6 +5,7 @@ import ./lives { Outcome }
 import ./reasons { Reasons }
 import ./samples { life, study_of }
 import ./sheet
+import ./shop { Record, Turn, days_run, records_of }
 
 // Today is the latest of these days.
 fn stops_with(installed: [Day], runs: [(Day, Day)]) -> List<(Day, Day)> {
@@ -120,64 +120,23 @@ test "a row that's typed twice is refused or mentioned" (
 type Days = Int where 0 <= it <= 12
 type Start = Int where 0 <= it <= 50
 type Runs = List<(Start, Days)> where 1 <= it.size <= 4
-type Place = fan | pump | knife
-
-// For each bearing, the days that its position waited for it, and the days that it stayed.
+type Place = Int where 1 <= it <= 3
 type History = List<(Place, Days, Days, Outcome)> where 1 <= it.size <= 12
 
-// An installed bearing's stay ends today.
-data Record { position: Text, installed: Int, ends: Int, outcome: Outcome }
-
-const drawn_today = 300
-
-// The rows come in any order, and spell a position in either case.
-fn records_of(history: History, seed: u8) -> List<Record> {
-  var rng = random.new(seed), records = List<Record>(), free_from = Map<Place, Int>()
-  for (place, wait, stay, outcome) in history {
-    edit free = free_from.get_or_insert(place, 0)
-    if free == drawn_today { continue }
-    installed = free + wait
-    free = if outcome is :running { drawn_today } else { installed + stay }
-    position: Text = if rng.below(2) == 0 { place.name } else { place.name.upper_ascii() }
-    records.push(Record { position, installed, ends: free, outcome })
-  }
-
-  rng.shuffle(edit records)
-  records
+fn turns_of(drawn: History) -> List<Turn> {
+  drawn.map(((place, wait, days, outcome)) => Turn { place, wait, days, outcome })
 }
 
-fn study_from(records: [Record], runs: Runs) -> Study {
-  var text = "position,installed,removed,reason\n"
-  for record in records {
-    removal: Text = match record.outcome {
-      :failed => "{date(record.ends)},wear"
-      :removed_healthy => "{date(record.ends)},overhaul"
-      :running => ","
-    }
-
-    text.add("{record.position},{date(record.installed)},{removal}\n")
-  }
-
-  mill = Calendar(runs.map(((first, more)) => Run { first, last: first + more }))
-  goal = Goal { season: 5, target: 80 }
-  Study(bearings.read(text, Reasons([], []), drawn_today), mill, goal, drawn_today)
-}
-
-fn days_run(runs: Runs, from: Int, through: Int) -> List<Int> {
-  var days = List<Int>()
-  for day in from..=through {
-    if runs.any(((first, more)) => first <= day <= first + more) { days.push(day) }
-  }
-
-  days
+fn runs_of(drawn: Runs) -> List<Run> {
+  drawn.map(((first, more)) => Run { first, last: first + more })
 }
 
 test "just the plotted failures that are dated over a week after a run are counted" (
   history: History,
-  runs: Runs,
+  drawn_runs: Runs,
   seed: u8,
 ) {
-  records = records_of(history, seed)
+  (records, runs) = (records_of(turns_of(history), seed), runs_of(drawn_runs))
   var plotted = 0, late_lines = List<Int>()
   for at, record in records {
     if record.outcome is not :failed { continue }
@@ -186,7 +145,8 @@ test "just the plotted failures that are dated over a week after a run are count
     if record.ends - last_ran > 7 { late_lines.push(at + 2) }
   }
 
-  expect list(study_from(records, runs)).filter(caution => caution.starts_with("Failures dated"))
+  found = list(shop.study_of(records, runs, :english))
+  expect found.filter(caution => caution.starts_with("Failures dated"))
     == late_lines.first_items(1).map(line => {
       "Failures dated over 7 days after the mill last ran: {late_lines.size} of {plotted},"
         + " first on line {line}. Late dates can look like wear, or a run may be missing."
@@ -196,16 +156,16 @@ test "just the plotted failures that are dated over a week after a run are count
 test "a failure is late from the 8th day after a run, but not on the day that the mill restarts" {
   (ends, is_late) = each((17, false), (18, true), (39, true), (40, false))
   failure = Record { position: "fan", installed: 0, ends, outcome: :failed }
-  found = list(study_from([failure], [(0, 10), (40, 5)]))
+  found = list(shop.study_of([failure], runs_of([(0, 10), (40, 5)]), :english))
   expect found.any(caution => caution.starts_with("Failures dated")) == is_late
 }
 
 test "just the positions that stand empty for over 7 running days are named" (
   history: History,
-  runs: Runs,
+  drawn_runs: Runs,
   seed: u8,
 ) {
-  records = records_of(history, seed)
+  (records, runs) = (records_of(turns_of(history), seed), runs_of(drawn_runs))
   var expected = List<(Int, Text)>()
   for at, record in records {
     // Several bearings can come out on one day, and only the last leaves the position empty.
@@ -219,18 +179,20 @@ test "just the positions that stand empty for over 7 running days are named" (
     }
 
     var day = record.ends + 1
-    while day <= drawn_today and not stays.any(stay => stay.installed <= day <= stay.ends) {
+    while day <= shop.today and not stays.any(stay => stay.installed <= day <= stay.ends) {
       day += 1
     }
 
     empty = days_run(runs, record.ends + 1, day - 1).size
     if is_last_out and empty > 7 {
-      words = "{record.position} stands empty for {empty} running days after {date(record.ends)}."
+      removed = shop.date(record.ends)
+      words = "{record.position} stands empty for {empty} running days after {removed}."
       expected.push((record.ends, "{words} Check for a missing row or a wrong date."))
     }
   }
 
-  expect list(study_from(records, runs)).filter(caution => caution.contains("stands empty"))
+  found = list(shop.study_of(records, runs, :english))
+  expect found.filter(caution => caution.contains("stands empty"))
     == expected.sorted_by(each => each.0).map(each => each.1)
 }
 

@@ -1,51 +1,19 @@
 // Takes generated records from the text of the two files to the text of the report, and compares
 // its tables with a plain count of days and bearings.
-import ./advice { Goal }
-import ./bearings
+import ./calendar { Run }
 import ./lives { Outcome }
-import ./reasons { Reasons }
-import ./runs
 import ./samples { Age, Ending, Kind }
+import ./shop { Record, Turn, days_run }
 
 // A day of January 2020.
 type Date = Int where 1 <= it <= 31
 type Runs = List<(Date, Date)> where 1 <= it.size <= 4
+type Stays = List<(Date, Date, Outcome)> where it.size >= 1
 
-data Record { position: Text, installed: Int, last: Int, outcome: Outcome, days: Int }
+// A record, and the days that its bearing ran.
+data Counted { record: Record, days: Int }
 
-fn records_of(stays: [(Date, Date, Outcome)], ran: Runs) -> List<Record> {
-  List.filled_by(stays.size, at => {
-    (one, other, outcome) = stays[at]
-    (installed, last) = (min(one, other), if outcome is :running { 31 } else { max(one, other) })
-    var days = 0
-    for day in installed..=last {
-      if ran.any(((from, to)) => min(from, to) <= day <= max(from, to)) { days += 1 }
-    }
-
-    Record { position: "P{at}", installed, last, outcome, days }
-  })
-}
-
-fn typed(day: Int) -> Text { "{day}/1/2020" }
 fn printed(day: Int) -> Text { "2020-01-{day.zero_pad(2)}" }
-
-fn study_of(records: [Record], ran: Runs) -> Study {
-  var shop = "posição;instalação;remoção;motivo\n", mill = "início;fim\n"
-  for record in records {
-    removal: Text = match record.outcome {
-      :failed => "{typed(record.last)};quebra"
-      :removed_healthy => "{typed(record.last)};preventiva"
-      :running => ";"
-    }
-
-    shop.add("{record.position};{typed(record.installed)};{removal}\n")
-  }
-
-  for (from, to) in ran { mill.add("{typed(min(from, to))};{typed(max(from, to))}\n") }
-  today = 20_000
-  goal = Goal { season: 5, target: 80 }
-  Study(bearings.read(shop, Reasons([], []), today), runs.read(mill, today), goal, today)
-}
 
 // The rows below this title and its headings, with single spaces between their words.
 fn table(report: Str, title: Str) -> List<Text> {
@@ -53,48 +21,55 @@ fn table(report: Str, title: Str) -> List<Text> {
   rest.cut_text("\n\n").0.lines()[1..].map(line => line.words().list().join(" "))
 }
 
-type Stays = List<(Date, Date, Outcome)> where it.size >= 1
+test "the report agrees with a plain count" (stays: Stays, drawn_runs: Runs, seed: u8) {
+  // Each bearing has a position of its own, which waits for it until the earlier of its dates.
+  history = List.filled_by(stays.size, at => {
+    (one, other, outcome) = stays[at]
+    Turn { place: at, wait: min(one, other), days: (one - other).abs(), outcome }
+  })
 
-test "the report agrees with a plain count" (stays: Stays, ran: Runs) {
-  records = records_of(stays, ran)
-  study = study_of(records, ran)
-  report = text(study)
-  youngest_first = records.sorted_by(record => record.days)
-  expect table(report, "Service lives, in running days") == youngest_first.map(life_row)
+  records = shop.records_of(history, seed)
+  runs = drawn_runs.map(((one, other)) => Run { first: min(one, other), last: max(one, other) })
+  report = text(shop.study_of(records, runs, :brazilian))
+  lives = records
+    .map(record => Counted { record, days: days_run(runs, record.installed, record.ends).size })
+    .sorted_by(life => life.days)
+  expect table(report, "Service lives, in running days") == lives.map(life_row)
 
-  failures = youngest_first.filter(record => record.outcome is :failed and record.days > 0)
-  check_failures(table(report, "Failures, as plotted"), failures, records)
+  failures = lives.filter(life => life.record.outcome is :failed and life.days > 0)
+  check_failures(table(report, "Failures, as plotted"), failures, lives)
 
   has_line = failures.any(failure => failure.days != failures[0].days)
-  installed = records.filter(record => has_line and record.outcome is :running)
+  installed = lives.filter(life => has_line and life.record.outcome is :running)
   chances = table(report, "Chance of lasting the next season")
   expect chances.map(row => row.words().list()[..2].join(" ")).sorted()
-    == installed.map(record => "{record.position} {record.days}").sorted()
+    == installed.map(life => "{life.record.position} {life.days}").sorted()
 }
 
-fn life_row(record: Record) -> Text {
+fn life_row(life: Counted) -> Text {
+  record = life.record
   ending: Text = match record.outcome {
-    :failed => "{printed(record.last)} failed (quebra)"
-    :removed_healthy => "{printed(record.last)} healthy (preventiva)"
+    :failed => "{printed(record.ends)} failed (quebra)"
+    :removed_healthy => "{printed(record.ends)} healthy (preventiva)"
     :running => "still running"
   }
 
-  "{record.position} {printed(record.installed)} {ending} {record.days}"
+  "{record.position} {printed(record.installed)} {ending} {life.days}"
 }
 
 // Uses Herd's product, which gives the same ranks as Johnson's sum by another route.
-fn check_failures(rows: [Text], failures: [Record], records: [Record]) {
+fn check_failures(rows: [Text], failures: [Counted], lives: [Counted]) {
   expect rows.size == failures.size
-  total = F64(records.count(record => record.days > 0))
+  total = F64(lives.count(life => life.days > 0))
   var surviving = 1.0
   for at, failure in failures {
-    unfailed = records.count(other => other.outcome is not :failed and other.days >= failure.days)
+    unfailed = lives.count(life => life.record.outcome is not :failed and life.days >= failure.days)
     at_risk = F64(failures.size - at + unfailed)
     surviving *= at_risk / (at_risk + 1.0)
     rank = (1.0 - surviving) * (total + 1.0)
 
     [position, days, shown_rank, percent] = rows[at].words().list() else panic("four columns")
-    expect position == failure.position and days == "{failure.days}"
+    expect position == failure.record.position and days == "{failure.days}"
     expect number(shown_rank).is_near(rank, 0.00501)
     expect number(percent.trim_suffix("%")).is_near(100.0 * (rank - 0.3) / (total + 0.4), 0.0501)
   }
