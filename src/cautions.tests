@@ -76,7 +76,7 @@ test "the target only matters under wear, and a new bearing may just meet it" {
   fit = study.single_fit() else panic("there's a fit")
   excess = each(0, 1)
   goal = Goal { ..study.goal, target: study.chance(0) + excess }
-  found = list(Study(study.lives.map(each => each.bearing), study.mill, goal, study.today))
+  found = list(samples.redo(study, goal))
   expect found.any(caution => caution.starts_with("Even a new bearing"))
     == (excess == 1 and fit.trend() is :wear)
 }
@@ -215,7 +215,6 @@ test "a line break in a position doesn't break the caution that it would pass th
 
 test "a blank overrule isn't an installed bearing's reason, and a line break isn't printed" {
   plain = study_of([life(5, :running)])
-  records = plain.lives.map(each => each.bearing)
-  expect list(Study(records, plain.mill, plain.goal, plain.today, overrules: ["", "worn\nout"]))
+  expect list(samples.redo(plain, plain.goal, overrules: ["", "worn\nout"]))
     == [`No row has the reason "".`, "No row has the reason \"worn\u{fffd}out\"."]
 }

@@ -3,17 +3,14 @@ import ./advice { Goal, SeasonDays, Target }
 import ./lives { Life, Outcome }
 import ./picture { Picture, Shape, is_at }
 import ./plot
-import ./samples { Age, Kind }
+import ./samples { Age, Kind, Limit }
 
 test "each kind of study has a true row for each installed bearing" {
   check_rows(samples.study_like(each(Kind.all)))
 }
 
 test "the rows are true for any goal" (season: SeasonDays, target: Target) {
-  worn = samples.study_like(:wear)
-  check_rows(
-    Study(worn.lives.map(life => life.bearing), worn.mill, Goal { season, target }, worn.today)
-  )
+  check_rows(samples.redo(samples.study_like(:wear), Goal { season, target }))
 }
 
 test "the rows are true for any lives" (drawn: List<(Age, Outcome)>) {
@@ -26,8 +23,6 @@ test "by cause, the rows go by every cause, and show the target if any shows wea
   check_rows(study)
   check_rows(samples.by_cause(samples.worn_and_seized()))
 }
-
-type Limit = Int where 1 <= it <= 1300
 
 test "the rows are true for any age limit" (limit: Limit) {
   check_rows(samples.with_limit(samples.study_like(each(:wear, :early_failures)), limit))

@@ -81,7 +81,7 @@ fn attribute(element: Str, name: Str) -> Text? {
   copy (try element.cut_text(" {name}='").1).cut('\'').0
 }
 
-fn number(digits: Str) -> F64 { digits.to_float() else panic("expected a number") }
+pub fn number(digits: Str) -> F64 { digits.to_float() else panic("expected a number") }
 
 fn pair(element: Str, first: Str, second: Str) -> (F64, F64) {
   (number(attribute(element, first) else ""), number(attribute(element, second) else ""))

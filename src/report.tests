@@ -2,7 +2,8 @@
 // its tables with a plain count of days and bearings.
 import ./calendar { Run }
 import ./lives { Outcome }
-import ./samples { Age, Ending, Kind }
+import ./picture { number }
+import ./samples { Age, Ending, Kind, Limit }
 import ./shop { Record, Turn, days_run }
 
 // A day of January 2020.
@@ -75,8 +76,6 @@ fn check_failures(rows: [Text], failures: [Counted], lives: [Counted]) {
   }
 }
 
-fn number(digits: Str) -> F64 { digits.to_float() else panic("expected a number") }
-
 test "each kind of study begins with its verdict and every caution" {
   study = samples.study_like(each(Kind.all))
   verdict: List<Text> = [wording.headline(study), wording.recommendation(study)]
@@ -101,8 +100,6 @@ test "a line break in a reason doesn't break the lines that name its cause" {
   expect report.contains("\nFailures, as plotted: worn\u{fffd}out\n")
   expect not report.contains("worn\n")
 }
-
-type Limit = Int where 1 <= it <= 1300
 
 test "in each kind of study, a bearing that would pass the limit is marked or named" (
   limit: Limit,

@@ -34,14 +34,20 @@ pub fn study_of(lives: [Life], names: Names? = none) -> Study {
   Study(lives.map(each => each.bearing), mill, Goal { season: 200, target: 80 }, last_day, names)
 }
 
-// The same records, studied with an age limit.
-pub fn with_limit(study: Study, max_age: MaxAge) -> Study {
+// The same records, studied again with this goal and these overrules.
+pub fn redo(study: Study, goal: Goal, overrules: [Text] = []) -> Study {
   names: Names? = if study.is_by_cause() { Names() } else { none }
-  goal = Goal { ..study.goal, max_age }
-  Study(study.lives.map(each => each.bearing), study.mill, goal, study.today, names)
+  Study(study.lives.map(each => each.bearing), study.mill, goal, study.today, names, overrules)
+}
+
+pub fn with_limit(study: Study, max_age: MaxAge) -> Study {
+  redo(study, Goal { ..study.goal, max_age })
 }
 
 pub type Age = Int where 0 <= it <= 3000
+
+// An age limit. The highest is more than a drawn life and a season together.
+pub type Limit = Int where 1 <= it <= 1300
 
 // Gives each bearing a position of its own, so that its marks and rows can be told apart.
 pub fn named_study(drawn: [(Age, Outcome)]) -> Study {

@@ -2,7 +2,7 @@ import ./advice { Trend }
 import ./bearings { Removal }
 import ./calendar { Run }
 import ./lives { Outcome }
-import ./samples { Ending, Kind, life }
+import ./samples { Ending, Kind, Limit, life }
 
 type Age = Int where 0 <= it <= 400
 type Pause = Int where 0 <= it <= 500
@@ -95,8 +95,6 @@ fn delayed(bearing: Bearing, at: Int, pause: Int) -> Bearing {
     }),
   }
 }
-
-type Limit = Int where 1 <= it <= 1300
 
 test "the age limit only adds marks, in each kind of study" (limit: Limit) {
   check_limit(samples.study_like(each(:wear, :early_failures, :unclear, :no_fit)), limit)

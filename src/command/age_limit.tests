@@ -3,6 +3,7 @@
 import server/scenarios { CommandResult, read_file, run_command }
 import ../advice { SeasonDays, Target }
 import ../main { refusal, with_records }
+import ../samples { Limit }
 import ./records { four_seasons, ten_positions, three_removals, two_that_seized, worn_and_seized }
 
 // ## The option
@@ -45,8 +46,6 @@ test "without wear or without a fit, --max-age only adds its figure and its caut
     expect lines.join("\n") + "\n" == plain
   })
 }
-
-type Limit = Int where 1 <= it <= 1200
 
 test "the report and the plot mark just as many bearings as we're told to replace" (
   limit: Limit,
