@@ -9,6 +9,16 @@ test "each kind of study has a true row for each installed bearing" {
   check_rows(samples.study_like(each(Kind.all)))
 }
 
+test "each installed bearing has a row, with its own chance and advice" {
+  slope = each(0.5, 1.0, 3.0)
+  study = samples.named_study(samples.drawn_lives(slope, 61, 2)
+    .map(life => { (Age(life.days), life.outcome) }))
+
+  check_rows(study)
+  expect not study.forecasts.is_empty()
+  expect plot.draw(study).contains(">replace<") == (slope > 1.0)
+}
+
 test "the rows are true for any goal" (season: SeasonDays, target: Target) {
   check_rows(samples.redo(samples.study_like(:wear), Goal { season, target }))
 }
@@ -82,6 +92,7 @@ fn check_row(row: [Shape], life: Life, study: Study) {
   per_percent = (track.x2 - track.x) / 100.0
   expect bar.class == if is_due { "replace" } else { "keep" }
   expect bar.x == track.x and is_at(bar.x2, track.x + per_percent * F64(chance))
+  expect (bar.x2 - bar.x).is_near(1.5 * F64(chance), 1e-6)
 
   marks = row.filter(shape => shape.class == "target")
   expect marks.size == if is_wear { 1 } else { 0 }

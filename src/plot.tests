@@ -28,31 +28,10 @@ test "a name can't add markup" {
 }
 
 test "causes beyond the commonest five share a color" {
-  failures = ["a", "b", "c", "d", "e", "f", "g", "G"].map(reason => {
-    var failure = life(10, :failed)
-    if edit failure.bearing.removal is some(removal) { removal.reason = reason }
-    failure
-  })
-
+  failures = ["a", "b", "c", "d", "e", "f", "g", "G"].map(reason => samples.failure(10, reason))
   page = draw(study_of(failures))
   expect page.count("failure cause0") == 2 and page.contains("Failed: g (2)")
   expect page.count("failure other") == 2 and page.contains("Failed otherwise (2)")
-}
-
-test "each installed bearing has a row, with its own chance and advice" {
-  slope = each(0.5, 1.0, 3.0)
-  drawn = samples.drawn_lives(slope, 61, 2)
-  study = study_of(List.filled_by(61, at => life(drawn[at].days, drawn[at].outcome, "P{at}")))
-  page = draw(study)
-  expect page.count("class='track'") == drawn.count(each => each.outcome is :running)
-  expect page.contains(">replace<") == (slope > 1.0)
-  for forecast in study.forecasts {
-    (_, some(rest)) = page.cut_text(">{forecast.life.bearing.position}</text>") else panic("a row")
-    row = rest.cut_text("</g>").0
-    expect row.contains(">{wording.chance(forecast.chance)}<")
-    expect row.contains("width='{(1.5 * F64(forecast.chance)).round_to(1)}'")
-    expect row.contains(">replace<") == forecast.should_replace
-  }
 }
 
 test "long names get a single column, and aren't squeezed" {
