@@ -17,7 +17,8 @@ fn texts(row: [Shape]) -> List<Shape> { row.filter(shape => shape.tag == "text")
 test "the table says what the report's does, with each cell under its heading" {
   study = samples.with_causes(samples.twelve_causes[..each(1, 12)])
   rows = rows_of(study).map(row => texts(row))
-  expect rows.map(row => row.map(cell => cell.words)) == wording.cause_table(study.causes)
+  expect rows.map(row => row.map(cell => cell.words))
+    == wording.cause_table(samples.causes_of(study))
   for row in rows {
     expect row.map(cell => cell.x) == rows[0].map(heading => heading.x)
   }

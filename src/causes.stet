@@ -8,8 +8,8 @@ import ./reasons { Reasons }
 import ./sheet
 import ./weibull { Line }
 
-// Failures that share a line. There's no name when all of them are taken together.
-pub data Cause { name: Text?, points: List<Point>, fit: Fit }
+// Failures that have their own ranks and line.
+pub data Cause { name: Text, points: List<Point>, fit: Fit }
 
 // Says which cause each reason is under. One that the shop hasn't named is a cause of its own.
 pub type Names {

@@ -1,8 +1,9 @@
 import ./lives { Outcome }
-import ./samples { Age, Ending, by_cause, failure, life, lives_of, study_of }
+import ./samples { Age, Ending, by_cause, causes_of, failure, life, lives_of, study_of }
+import ./study { Study }
 
 fn counts(lives: [Life], names: Names = Names()) -> List<(Text, Int)> {
-  split(lives, names).map(cause => (cause.name else "", cause.points.size))
+  split(lives, names).map(cause => (cause.name, cause.points.size))
 }
 
 test "a cause is spelled as in its first dot, whatever the case and accents of the others" {
@@ -47,17 +48,17 @@ test "a cause without dots at two ages has a constant risk" {
 test "the wear that one line hides is found" {
   (together, apart) = (study_of(samples.worn_and_seized()), by_cause(samples.worn_and_seized()))
   expect not together.forecasts.any(forecast => forecast.should_replace)
-  expect apart.causes.map(cause => cause.fit.trend()) == [:wear, :early_failures]
+  expect causes_of(apart).map(cause => cause.fit.trend()) == [:wear, :early_failures]
   expect apart.forecasts.any(forecast => forecast.should_replace)
 }
 
 test "every failure that ran is one dot, under its own cause" (drawn: List<(Age, Ending)>) {
   study = by_cause(lives_of(drawn))
-  expect study.causes.is_empty() == study_of(lives_of(drawn)).causes.is_empty()
-  if study.causes.is_empty() { return }
+  expect (study.fitting is :no_fit) == (study_of(lives_of(drawn)).fitting is :no_fit)
+  if study.fitting is :no_fit { return }
 
-  dots = study.causes.flat_map(cause => {
-    cause.points.map(point => "{point.life.bearing.position} {cause.name else ""}")
+  dots = causes_of(study).flat_map(cause => {
+    cause.points.map(point => "{point.life.bearing.position} {cause.name}")
   })
 
   failures = study.lives.filter(each => each.outcome is :failed and each.days > 0)
@@ -66,14 +67,14 @@ test "every failure that ran is one dot, under its own cause" (drawn: List<(Age,
 
 test "a cause is fitted as if the other failures were healthy" (drawn: List<(Age, Ending)>) {
   study = by_cause(lives_of(drawn))
-  for cause in study.causes {
+  for cause in causes_of(study) {
     alone = study_of(lives_of(drawn.map(((days, ending)) => {
       (days, if ending is :running or ending.name == cause.name { ending } else { Ending.healthy })
     })))
 
     expect places(cause.points) == places(alone.points)
-    if alone.single_fit() is some(same) { expect cause.fit == same }
-    expect (cause.fit.slopes is none) == alone.causes.is_empty()
+    if alone.fitting is :one_line(same) { expect cause.fit == same }
+    expect (cause.fit.slopes is none) == (alone.fitting is :no_fit)
 
     line = cause.fit.line
     expected = study.lives.sum(each => (F64(each.days) / line.scale).pow(line.slope))
@@ -89,7 +90,7 @@ test "every cause counts in a bearing's chance" (drawn: List<(Age, Ending)>) {
   study = by_cause(lives_of(drawn) + if each(true, false) { samples.worn_and_seized() } else { [] })
   for forecast in study.forecasts {
     var percent = 100.0
-    for cause in study.causes {
+    for cause in causes_of(study) {
       against_one = cause.fit.line.chance(forecast.life.days, study.goal.season)
       expect F64(forecast.chance) <= 100.0 * against_one
       percent *= against_one
@@ -105,16 +106,18 @@ test "with just one cause, the ranks, chances and marks don't change" (
   drawn: List<(Age, Outcome)>,
 ) {
   lives = drawn.map(((days, outcome)) => life(days, outcome)) + [failure(0, "broken")]
-  (together, apart) = (study_of(lives), study_of(lives, Names()))
-  expect apart.causes.map(cause => Cause { ..cause, name: none }) == together.causes
-  expect apart.forecasts == together.forecasts
+  check_same_results(study_of(lives, Names()), study_of(lives))
 }
 
 test "giving every reason one name gives the same results as one line" (
   drawn: List<(Age, Ending)>,
 ) {
   lives = lives_of(drawn)
-  (together, pooled) = (study_of(lives), study_of(lives, named(["seized=Wear", "broken=wear"])))
-  expect pooled.causes.map(cause => Cause { ..cause, name: none }) == together.causes
-  expect pooled.forecasts == together.forecasts
+  check_same_results(study_of(lives, named(["seized=Wear", "broken=wear"])), study_of(lives))
+}
+
+fn check_same_results(apart: Study, together: Study) {
+  expect causes_of(apart).map(cause => (cause.points, cause.fit))
+    == together.fitting.fits().map(fit => (together.points, fit))
+  expect apart.forecasts == together.forecasts
 }

@@ -1,9 +1,9 @@
 // Reasons to doubt a study, although its records could be read.
 import printf
-import ./advice { Goal }
+import ./advice { Fit, Goal }
 import ./bearings { Bearing }
 import ./calendar { Calendar, Day, overlap_on }
-import ./causes { Cause, Names }
+import ./causes { Names }
 import ./lives { Life }
 import ./sheet
 import ./study { Study }
@@ -55,7 +55,7 @@ pub fn list(study: Study) -> List<Text> {
     found.push("{counted(unranked, "bearing")} failed with no running days, and can't be plotted.")
   }
 
-  for cause in study.causes { found += about_line(cause) }
+  found += doubtful_lines(study)
   if study.shows(:wear) and study.chance(0) < study.goal.target {
     found.push("Even a new bearing falls short of the {study.goal.target}% target.")
   }
@@ -88,15 +88,26 @@ pub fn list(study: Study) -> List<Text> {
   found
 }
 
-fn about_line(cause: Cause) -> List<Text> {
+fn doubtful_lines(study: Study) -> List<Text> {
+  match study.fitting {
+    :no_fit => []
+    :one_line(fit) => doubts_about(fit, study.points.size, "")
+    :by_cause(causes) => causes.flat_map(cause => {
+      doubts_about(cause.fit, cause.points.size, " for {wording.name(cause)}")
+    })
+  }
+}
+
+// `which` tells the line from the others, if there can be others.
+fn doubts_about(fit: Fit, dots: Int, which: Str) -> List<Text> {
   var found = List<Text>()
-  which: Text = wording.name(cause).map(name => " for {name}") else ""
-  if cause.points.size < enough_failures {
-    failures = counted(cause.points.size, "failure")
-    found.push("The line{which} rests on only {failures}, so the chances are rough.")
+  if dots < enough_failures {
+    found.push(
+      "The line{which} rests on only {counted(dots, "failure")}, so the chances are rough."
+    )
   }
 
-  if not cause.fit.points_agree() {
+  if not fit.points_agree() {
     found.push(
       "A line through the points{which} doesn't agree with all the lives."
         + " Look for a bad batch, or a second cause."
@@ -177,7 +188,7 @@ fn unmarked_past_limit(study: Study) -> List<Life> {
   claim every life: Life {
     result.has(life)
       == (study.goal.would_pass_limit(life.days)
-        and if study.causes.is_empty() {
+        and if study.fitting is :no_fit {
           study.lives.has(life) and life.outcome is :running
         } else {
           study.forecasts.any(each => each.life == life and not each.should_replace)
@@ -185,7 +196,7 @@ fn unmarked_past_limit(study: Study) -> List<Life> {
   }
 
   // Without a fit there are no forecasts, and so no marks.
-  unmarked = if study.causes.is_empty() {
+  unmarked = if study.fitting is :no_fit {
     study.lives.filter(life => life.outcome is :running)
   } else {
     study.forecasts.filter(forecast => not forecast.should_replace).map(forecast => forecast.life)

@@ -73,7 +73,7 @@ test "a line is rough until it has 10 failures" {
 
 test "the target only matters under wear, and a new bearing may just meet it" {
   study = samples.study_like(each(:wear, :early_failures))
-  fit = study.single_fit() else panic("there's a fit")
+  fit = samples.single_fit(study) else panic("there's a fit")
   excess = each(0, 1)
   goal = Goal { ..study.goal, target: study.chance(0) + excess }
   found = list(samples.redo(study, goal))

@@ -23,41 +23,46 @@ const line_colors: Html = embed "line_colors.html"
 pub fn draw(study: Study) -> List<Html> {
   ages = study.lives.map(life => life.days).filter(days => days > 0)
   frame = Paper(ages, shares_to_show(study))
+  failures = match study.fitting {
+    :no_fit => dots_by_reason(frame, study.points)
+    :one_line(fit) => one_line(frame, fit.line, study.points)
+    :by_cause(causes) => each_cause(frame, causes)
+  }
+
   grid(frame)
-    + (if study.is_by_cause() { each_cause(frame, study.causes) } else { together(frame, study) })
+    + failures
     + strip(frame, study.lives, :running, "Installed", paper.height + 56.0)
     + strip(frame, study.lives, :removed_healthy, "Removed healthy", paper.height + 76.0)
 }
 
 fn shares_to_show(study: Study) -> List<F64> {
-  if not study.is_by_cause() { return study.points.map(point => point.share) }
+  :by_cause(causes) = study.fitting else return study.points.map(point => point.share)
 
   // A rare cause's line can lie far below its dots, so the paper reaches down to where it ends.
   oldest = study.lives.map(life => life.days).max() else panic("there are failures")
-  study.causes.flat_map(cause => {
+  causes.flat_map(cause => {
     cause.points.map(point => point.share) + [min(1.0 - cause.fit.line.chance(0, oldest), 0.5)]
   })
 }
 
-// One line for all the failures, whose dots are colored by their reasons.
-fn together(frame: Paper, study: Study) -> List<Html> {
-  var parts = List<Html>()
-  for cause in study.causes {
-    parts += steady_line(frame, cause) + fitted_line(frame, cause, "")
-  }
+fn dots_by_reason(frame: Paper, points: [Point]) -> List<Html> {
+  reasons = common_reasons(points)
+  points.map(point => failure_dot(frame, point, reasons.find(sheet.key(point.life.reason()))))
+}
 
-  reasons = common_reasons(study.points)
-  for point in study.points {
-    parts.push(failure_dot(frame, point, reasons.find(sheet.key(point.life.reason()))))
-  }
-
-  parts
+fn one_line(frame: Paper, line: Line, points: [Point]) -> List<Html> {
+  steady_line(frame, line, points)
+    + fitted_line(frame, line, points, "")
+    + dots_by_reason(frame, points)
 }
 
 // The commonest cause is drawn last, so that it's on top.
 fn each_cause(frame: Paper, causes: [Cause]) -> List<Html> {
   var lines = List<Html>(), dots = List<Html>(), taken = Map<(Size, u64), Int>()
-  for at, cause in reverse causes { lines += fitted_line(frame, cause, " {color(at)}") }
+  for at, cause in reverse causes {
+    lines += fitted_line(frame, cause.fit.line, cause.points, " {color(at)}")
+  }
+
   for at, cause in causes {
     for point in cause.points {
       // Dots of two causes can be in the very same place, where the later one rings the earlier.
@@ -67,7 +72,8 @@ fn each_cause(frame: Paper, causes: [Cause]) -> List<Html> {
     }
   }
 
-  [line_colors] + steady_line(frame, causes[0]) + lines + dots.reversed()
+  steady = steady_line(frame, causes[0].fit.line, causes[0].points)
+  [line_colors] + steady + lines + dots.reversed()
 }
 
 fn grid(frame: Paper) -> List<Html> {
@@ -96,22 +102,21 @@ fn weight(rule: paper.Rule) -> Str {
 }
 
 // The ages of the youngest and the oldest failure.
-fn span(cause: Cause) -> (Size, Size) {
-  (cause.points[0].life.days, cause.points[cause.points.size - 1].life.days)
+fn span(points: [Point]) -> (Size, Size) {
+  (points[0].life.days, points[points.size - 1].life.days)
 }
 
 // The fit is solid only where there are failures to support it. `tint` is added to its classes.
-fn fitted_line(frame: Paper, cause: Cause, tint: Str) -> List<Html> {
-  (first, last) = span(cause)
-  stroke("beyond{tint}", frame.segment(cause.fit.line, frame.youngest, frame.oldest))
-    + stroke("fit{tint}", frame.segment(cause.fit.line, first, last))
+fn fitted_line(frame: Paper, line: Line, points: [Point], tint: Str) -> List<Html> {
+  (first, last) = span(points)
+  stroke("beyond{tint}", frame.segment(line, frame.youngest, frame.oldest))
+    + stroke("fit{tint}", frame.segment(line, first, last))
 }
 
 // A line of slope 1 crosses the fit midway along what's seen of its solid part, or else of the
 // rest, for the eye to compare it with.
-fn steady_line(frame: Paper, cause: Cause) -> List<Html> {
-  line = cause.fit.line
-  (first, last) = span(cause)
+fn steady_line(frame: Paper, line: Line, points: [Point]) -> List<Html> {
+  (first, last) = span(points)
   crossing =
     frame.middle_age(line, first, last) else frame.middle_age(line, frame.youngest, frame.oldest)
   middle = crossing else return []
@@ -169,10 +174,8 @@ pub fn color(place: Int?) -> Text {
 
 // The name of each color that the dots have, but for gray, and how many have it.
 fn colored_dots(study: Study) -> List<(Text, Int)> {
-  if study.is_by_cause() {
-    return study.causes.first_items(cause_colors).map(cause => {
-      (wording.name(cause) else panic("the causes were fitted apart"), cause.points.size)
-    })
+  if study.fitting is :by_cause(causes) {
+    return causes.first_items(cause_colors).map(cause => (wording.name(cause), cause.points.size))
   }
 
   common_reasons(study.points).map(reason => {
@@ -193,7 +196,7 @@ pub fn key(study: Study, width: F64) -> (List<Html>, F64) {
     entries.push((svg.dot(color(none), 12.0, -4.0), "Failed otherwise ({others})"))
   }
 
-  if not study.causes.is_empty() {
+  if study.fitting is not :no_fit {
     for (class, label) in [
       ("fit", "Fitted line"),
       ("beyond", "The fit, beyond the failures"),
@@ -206,7 +209,7 @@ pub fn key(study: Study, width: F64) -> (List<Html>, F64) {
   var parts = List<Html>(), y = 0.0
   for (mark, label) in entries {
     // A cause's name can be any length, so it's wrapped and not squeezed.
-    lines: List<Html> = if study.is_by_cause() {
+    lines: List<Html> = if study.fitting is :by_cause(_) {
       svg.lines("name", 34.0, 0.0, svg.wrap(label, width - 34.0))
     } else {
       [svg.fitted_text(34.0, 0.0, width - 34.0, label)]

@@ -70,18 +70,18 @@ fn check_chart(study: Study) {
   chart.check_axes()
   chart.check_strip(study.lives, :running, "Installed")
   chart.check_strip(study.lives, :removed_healthy, "Removed healthy")
-  if study.is_by_cause() {
-    chart.check_causes(study.causes)
-    return
-  }
-
-  chart.check_dots(picture.on_chart("circle", "failure"), study.points)
-  if study.causes is [cause] {
-    chart.check_steady(
-      chart.check_fit(cause, picture.on_chart("line", "beyond"), picture.on_chart("line", "fit"))
-    )
-  } else {
-    for class in ["fit", "beyond", "steady"] { expect picture.find("line", class).is_empty() }
+  dots = picture.on_chart("circle", "failure")
+  match study.fitting {
+    :no_fit => {
+      chart.check_dots(dots, study.points)
+      for class in ["fit", "beyond", "steady"] { expect picture.find("line", class).is_empty() }
+    }
+    :one_line(fit) => {
+      chart.check_dots(dots, study.points)
+      (beyond, solid) = (picture.on_chart("line", "beyond"), picture.on_chart("line", "fit"))
+      chart.check_steady(chart.check_fit(fit.line, study.points, beyond, solid))
+    }
+    :by_cause(causes) => chart.check_causes(causes)
   }
 }
 
@@ -120,7 +120,7 @@ fn Reading.check_causes(self, causes: [Cause]) {
     @check_dots(dots, cause.points)
     dashed = lines.find_where(line => line.class.starts_with("beyond")) else panic("it has a line")
     for shape in dots + lines[..=dashed] { expect shape.class.cut(' ').1 == colors[min(at, 5)] }
-    crossed = @check_fit(cause, [lines[dashed]], lines[..dashed])
+    crossed = @check_fit(cause.fit.line, cause.points, [lines[dashed]], lines[..dashed])
     if at == 0 { @check_steady(crossed) }
     dots = rest
     lines.remove_range(0, dashed + 1)
@@ -157,19 +157,19 @@ fn Reading.check_strip(self, lives: [Life], outcome: Outcome, label: Str) {
 }
 
 // Returns the solid line, or else the dashed one.
-fn Reading.check_fit(self, cause: Cause, beyond: [Shape], solid: [Shape]) -> Shape {
-  dashed = @line_on(beyond, cause.fit.line)
+fn Reading.check_fit(self, curve: Line, points: [Point], beyond: [Shape], solid: [Shape]) -> Shape {
+  dashed = @line_on(beyond, curve)
   @check_whole(dashed)
 
   // The solid line spans the failures, as far as the fit is inside the frame at their ages.
-  ages = cause.points.map(point => F64(point.life.days))
+  ages = points.map(point => F64(point.life.days))
   (first, last) = (ages[0], ages[ages.size - 1])
   if first == last or @x(last) < dashed.x {
     expect solid.is_empty()
     return dashed
   }
 
-  drawn = @line_on(solid, cause.fit.line)
+  drawn = @line_on(solid, curve)
   expect is_at(drawn.x, max(@x(first), dashed.x))
   expect is_at(drawn.x2, min(@x(last), dashed.x2))
   drawn

@@ -29,7 +29,7 @@ test "the rows are true for any lives" (drawn: List<(Age, Outcome)>) {
 
 test "by cause, the rows go by every cause, and show the target if any shows wear" {
   study = samples.by_cause(samples.worn_and_seized() + List.filled(40, samples.failure(9, "a")))
-  expect study.causes.map(cause => cause.fit.trend()) == [:unclear, :wear, :early_failures]
+  expect study.fitting.fits().map(fit => fit.trend()) == [:unclear, :wear, :early_failures]
   check_rows(study)
   check_rows(samples.by_cause(samples.worn_and_seized()))
 }
@@ -49,11 +49,11 @@ fn check_rows(study: Study) {
   picture = Picture(plot.draw(study))
   tracks = picture.find("rect", "track")
   installed = study.lives.filter(life => life.outcome is :running)
-  expect tracks.size == if study.causes.is_empty() { 0 } else { installed.size }
+  expect tracks.size == if study.fitting is :no_fit { 0 } else { installed.size }
   if tracks.is_empty() { return }
 
   titles = picture.find("text", "heading")
-  expect titles.size == if study.is_by_cause() { 2 } else { 1 }
+  expect titles.size == if study.fitting is :by_cause(_) { 2 } else { 1 }
   title = titles[titles.size - 1]
   expect title.words == heading(study)
   expect picture.on_chart("line", "minor").all(rule => rule.y2 + 15.0 < title.y)
@@ -77,8 +77,8 @@ fn check_rows(study: Study) {
 // The chance and the advice are worked out again from the bearing's age and the fits.
 fn check_row(row: [Shape], life: Life, study: Study) {
   (chance, when_new) = (study.chance(life.days), study.chance(0))
-  is_wear = study.causes.any(cause => {
-    cause.fit.line.slope > 1.0 and cause.fit.slopes is some(slopes) and slopes.low > 1.0
+  is_wear = study.fitting.fits().any(fit => {
+    fit.line.slope > 1.0 and fit.slopes is some(slopes) and slopes.low > 1.0
   })
 
   is_too_old = study.goal.max_age is some(limit) and limit - life.days < study.goal.season

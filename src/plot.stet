@@ -37,8 +37,8 @@ pub fn draw(study: Study) -> Text {
   (side, side_height) = side_panel(study)
   parts.push(svg.group(side_left, y + 10.0, side))
   y += max(chart.height, side_height)
-  if study.is_by_cause() {
-    (rows, height) = cause_table.draw(study.causes, inner_width)
+  if study.fitting is :by_cause(causes) {
+    (rows, height) = cause_table.draw(causes, inner_width)
     parts.push(svg.group(margin, y + 32.0, rows))
     y += 32.0 + height
   }

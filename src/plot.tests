@@ -105,8 +105,8 @@ test "twelve long names neither overlap nor are cut off" {
   expect run_together(picture.find("text", "caution"))
     == cautions.list(study).map(words => "Caution: {words}").join("").replace(" ", "")
   names = run_together(picture.find("text", "name"))
-  for cause in study.causes[..5] {
-    expect names.contains("Failed: {cause.name else ""} ({cause.points.size})".replace(" ", ""))
+  for cause in samples.causes_of(study)[..5] {
+    expect names.contains("Failed: {cause.name} ({cause.points.size})".replace(" ", ""))
   }
 }
 
@@ -240,7 +240,7 @@ fn check_key(picture: Picture, study: Study) {
     ("steady", "Slope 1: constant risk"),
   ]
 
-  expect lines == if study.causes.is_empty() { [] } else { expected }
+  expect lines == if study.fitting is :no_fit { [] } else { expected }
 }
 
 // A shape is lost if it's off the page or under the background, and a line if it has no color.

@@ -15,16 +15,9 @@ pub fn text(study: Study) -> Text {
     unicode.format_table(wording.figures(study).map(((label, value)) => [label, value]), []),
   ]
 
-  if study.is_by_cause() { sections.push(cause_table(study.causes)) }
+  if study.fitting is :by_cause(causes) { sections.push(cause_table(causes)) }
   if not study.forecasts.is_empty() { sections.push(forecast_table(study.forecasts)) }
-  if study.is_by_cause() {
-    for cause in study.causes {
-      sections.push(failure_table(cause.points, wording.name(cause)))
-    }
-  } else if not study.points.is_empty() {
-    sections.push(failure_table(study.points, none))
-  }
-
+  sections += failure_tables(study)
   sections.push(life_table(study.lives))
   sections.join("\n")
 }
@@ -56,7 +49,17 @@ fn forecast_table(forecasts: [Forecast]) -> Text {
   "Chance of lasting the next season\n" + unicode.format_table(rows, [:left, :right, :right])
 }
 
-fn failure_table(points: [Point], cause: Text?) -> Text {
+fn failure_tables(study: Study) -> List<Text> {
+  title = "Failures, as plotted"
+  match study.fitting {
+    :no_fit if study.points.is_empty() => []
+    :no_fit | :one_line(_) => [failure_table(title, study.points)]
+    :by_cause(causes) =>
+      causes.map(cause => failure_table("{title}: {wording.name(cause)}", cause.points))
+  }
+}
+
+fn failure_table(title: Str, points: [Point]) -> Text {
   var rows: List<List<Text>> = [["Position", "Days", "Adjusted rank", "Failed by then"]]
   for point in points {
     rows.push([
@@ -67,8 +70,7 @@ fn failure_table(points: [Point], cause: Text?) -> Text {
     ])
   }
 
-  which: Text = cause.map(name => ": {name}") else ""
-  "Failures, as plotted{which}\n" + unicode.format_table(rows, [:left, :right, :right, :right])
+  "{title}\n" + unicode.format_table(rows, [:left, :right, :right, :right])
 }
 
 fn life_table(lives: [Life]) -> Text {

@@ -1,9 +1,9 @@
 // Builds values for the other tests.
 import random
-import ./advice { Goal, MaxAge }
+import ./advice { Fit, Goal, MaxAge }
 import ./bearings { Bearing, Removal }
 import ./calendar { Calendar, Run }
-import ./causes { Names }
+import ./causes { Cause, Names }
 import ./lives { Life, Outcome }
 import ./study { Study }
 
@@ -34,9 +34,23 @@ pub fn study_of(lives: [Life], names: Names? = none) -> Study {
   Study(lives.map(each => each.bearing), mill, Goal { season: 200, target: 80 }, last_day, names)
 }
 
+// The line that all the failures share, if they do.
+pub fn single_fit(study: Study) -> Fit? {
+  if study.fitting is :one_line(fit) { fit } else { none }
+}
+
+// The causes of a study that was asked to fit them apart.
+pub fn causes_of(study: Study) -> List<Cause> {
+  match study.fitting {
+    :no_fit => []
+    :one_line(_) => panic("the causes weren't fitted apart")
+    :by_cause(causes) => causes
+  }
+}
+
 // The same records, studied again with this goal and these overrules.
 pub fn redo(study: Study, goal: Goal, overrules: [Text] = []) -> Study {
-  names: Names? = if study.is_by_cause() { Names() } else { none }
+  names: Names? = if study.fitting is :by_cause(_) { Names() } else { none }
   Study(study.lives.map(each => each.bearing), study.mill, goal, study.today, names, overrules)
 }
 

@@ -8,8 +8,22 @@ import ./lives { Life }
 import ./ranks { Point }
 import ./weibull
 
-// With too few failures, there's no fit, so there are no causes and no forecasts. Otherwise each
-// installed bearing has a forecast, and the poorest chance comes first.
+// The three kinds of study, by what was fitted to the failures.
+pub type Fitting =
+  | no_fit                 // No two bearings that ran have failed at different ages.
+  | one_line(Fit)          // All the failures share a line, whatever their reasons.
+  | by_cause(List<Cause>)  // Each cause has its own ranks and line. There's at least one.
+
+// Every line that a bearing's chance has to allow for.
+pub fn Fitting.fits(self) -> List<Fit> {
+  match self {
+    :no_fit => []
+    :one_line(fit) => [fit]
+    :by_cause(apart) => apart.map(cause => cause.fit)
+  }
+}
+
+// Given a fit, each installed bearing has a forecast, and the poorest chance comes first.
 pub type Study {
   pub readonly goal: Goal,
   pub readonly mill: Calendar,
@@ -17,14 +31,14 @@ pub type Study {
   pub readonly overrules: List<Text>,  // the reasons whose meanings the shop gave, as typed
   pub readonly lives: List<Life>,
   pub readonly points: List<Point>,  // ranked together, whatever their causes
-  pub readonly causes: List<Cause>,
+  pub readonly fitting: Fitting,
   pub readonly forecasts: List<Forecast>,
 }
   claim every forecast in @forecasts {
-    if forecast.should_replace { @causes.any(cause => shows_wear(cause.fit)) }
+    if forecast.should_replace { @fitting.fits().any(fit => shows_wear(fit)) }
   }
 
-// Given `names`, each cause is fitted apart. Otherwise all the failures are one cause.
+// Given `names`, each cause is fitted apart. Otherwise all the failures share one line.
 pub fn Study.new(
   records: [Bearing],
   mill: Calendar,
@@ -48,26 +62,27 @@ pub fn Study.new(
   claim identical(result.points, ranks.rank(result.lives))
 
   // There's a fit whenever two bearings that ran have failed at different ages.
-  claim (result.causes.size > 0) == any younger in result.lives {
+  claim (result.fitting is not :no_fit) == any younger in result.lives {
     any older in result.lives {
       younger.outcome is :failed and older.outcome is :failed and 0 < younger.days < older.days
     }
   }
 
-  claim if result.causes.size > 0 { causes.share_the_failures(result.causes, result.lives) }
-  claim if names is none { result.causes.size <= 1 }
+  claim if result.fitting is :by_cause(apart) {
+    names is not none and apart.size > 0 and causes.share_the_failures(apart, result.lives)
+  }
 
   // With just one cause, `names` makes no difference to the ranks or the line. The line and its
   // range come from all the lives, whatever the points look like.
-  claim if result.causes is [cause] {
-    identical(cause.points, result.points)
-      and identical(cause.fit.line, likelihood.estimate(result.lives).line)
-      and cause.fit.slopes is some(slopes)
+  claim if result.fitting is :by_cause([cause]) { identical(cause.points, result.points) }
+  claim if result.fitting.fits() is [fit] {
+    identical(fit.line, likelihood.estimate(result.lives).line)
+      and fit.slopes is some(slopes)
       and identical(slopes, likelihood.estimate(result.lives).slopes)
   }
 
   // Given a fit, each installed bearing has just one forecast.
-  claim if result.causes.size > 0 {
+  claim if result.fitting is not :no_fit {
     is_permutation(
       result.forecasts.map(forecast => forecast.life),
       result.lives.filter(life => life.outcome is :running),
@@ -79,7 +94,7 @@ pub fn Study.new(
   }
 
   claim every life in result.lives {
-    if life.outcome is :running and result.causes.size > 0 {
+    if life.outcome is :running and result.fitting is not :no_fit {
       any forecast in result.forecasts { forecast.life == life }
     }
   }
@@ -87,7 +102,7 @@ pub fn Study.new(
   claim every forecast in result.forecasts {
     result.lives.has(forecast.life)
       and forecast.life.outcome is :running
-      and result.causes.size > 0
+      and result.fitting is not :no_fit
       and forecast.chance == result.chance(forecast.life.days)
       and forecast.should_replace
         == (result.shows(:wear)
@@ -97,34 +112,22 @@ pub fn Study.new(
 
   // No bearing's chance is above its chance against any one cause.
   claim every forecast in result.forecasts {
-    every cause in result.causes {
-      F64(forecast.chance) <= cause.fit.line.chance(forecast.life.days, goal.season) * 100.0
+    every fit in result.fitting.fits() {
+      F64(forecast.chance) <= fit.line.chance(forecast.life.days, goal.season) * 100.0
     }
   }
 
   measured = records.map(bearing => lives.measure(bearing, mill))
   points = ranks.rank(measured)
-  if weibull.slope_through(points) is none {
-    return Study {
-      goal,
-      mill,
-      today,
-      overrules,
-      lives: measured,
-      points,
-      causes: [],
-      forecasts: [],
-    }
-  }
+  fitting = fit_failures(measured, points, names)
+  forecasts = if fitting is :no_fit { [] } else { forecast_all(measured, fitting.fits(), goal) }
+  Study { goal, mill, today, overrules, lives: measured, points, fitting, forecasts }
+}
 
-  fitted: List<Cause> = if names is some(given) {
-    causes.split(measured, given)
-  } else {
-    [Cause { name: none, points, fit: causes.fit(measured, points) }]
-  }
-
-  forecasts = forecast_all(measured, fitted.map(cause => cause.fit), goal)
-  Study { goal, mill, today, overrules, lives: measured, points, causes: fitted, forecasts }
+fn fit_failures(measured: [Life], points: [Point], names: Names?) -> Fitting {
+  if weibull.slope_through(points) is none { return :no_fit }
+  given = names else return :one_line(causes.fit(measured, points))
+  :by_cause(causes.split(measured, given))
 }
 
 // The age limit never changes a rank, a line or a chance, and never takes a mark away.
@@ -146,7 +149,7 @@ pub proof fn limit_only_adds_marks(
   ) returns plain {
     if Study(records, mill, goal, today, names, overrules) returns limited {
       identical(limited.points, plain.points)
-        and identical(limited.causes, plain.causes)
+        and identical(limited.fitting, plain.fitting)
         and every before in plain.forecasts {
           every after in limited.forecasts {
             if after.life == before.life {
@@ -172,23 +175,18 @@ pub proof fn overrules_are_only_kept(
       kept.overrules == overrules
         and identical(kept.lives, plain.lives)
         and identical(kept.points, plain.points)
-        and identical(kept.causes, plain.causes)
+        and identical(kept.fitting, plain.fitting)
         and identical(kept.forecasts, plain.forecasts)
     }
   }
 }
 
-// The one fit to all the failures, unless they were sorted into causes.
-pub fn Study.single_fit(self) -> Fit? { @causes.first_where(cause => cause.name is none)?.fit }
-
-pub fn Study.is_by_cause(self) -> Bool { @causes.any(cause => cause.name is not none) }
-
-// Whether some cause has this trend.
-pub fn Study.shows(self, trend: Trend) -> Bool { @causes.any(cause => cause.fit.trend() == trend) }
+// Whether some line has this trend.
+pub fn Study.shows(self, trend: Trend) -> Bool { @fitting.fits().any(fit => fit.trend() == trend) }
 
 // The chance, against all causes, that a bearing of this age lasts the season.
 pub fn Study.chance(self, age: Size) -> Percent {
-  advice.chance(@causes.map(cause => cause.fit), age, @goal.season)
+  advice.chance(@fitting.fits(), age, @goal.season)
 }
 
 fn forecast_all(measured: [Life], fits: [Fit], goal: Goal) -> List<Forecast> {

@@ -2,7 +2,7 @@ import ./advice { Trend }
 import ./bearings { Removal }
 import ./calendar { Run }
 import ./lives { Outcome }
-import ./samples { Ending, Kind, Limit, life }
+import ./samples { Ending, Kind, Limit, life, single_fit }
 
 type Age = Int where 0 <= it <= 400
 type Pause = Int where 0 <= it <= 500
@@ -16,7 +16,7 @@ test "the next season is like the last year" {
 test "wear is seldom seen where age makes no difference" {
   (slope, count) = (each(0.7, 1.0), each(8, 40))
   false_alarms = List.filled_by(300, seed => seed).count(seed => {
-    samples.study_of(samples.drawn_lives(slope, count, seed)).single_fit()?.trend() == :wear
+    single_fit(samples.study_of(samples.drawn_lives(slope, count, seed)))?.trend() == :wear
   })
 
   expect false_alarms <= 15
@@ -24,24 +24,24 @@ test "wear is seldom seen where age makes no difference" {
 
 test "plain wear and plain early failures are told apart" {
   seed = each(0..20)
-  expect samples.study_of(samples.drawn_lives(3.0, 60, seed)).single_fit()?.trend() == :wear
+  expect single_fit(samples.study_of(samples.drawn_lives(3.0, 60, seed)))?.trend() == :wear
 
   // One draw happens to have few very short lives. Its slopes run from 0.60 to 1.01.
   expected: Trend = if seed == 5 { :unclear } else { :early_failures }
-  expect samples.study_of(samples.drawn_lives(0.5, 60, seed)).single_fit()?.trend() == expected
+  expect single_fit(samples.study_of(samples.drawn_lives(0.5, 60, seed)))?.trend() == expected
 }
 
 test "a bad batch doesn't condemn the bearings that outlived it" {
   batch = [50, 51, 52].map(days => life(days, :failed))
   study = samples.study_of(batch + List.filled(30, life(1000, :running)))
-  expect study.single_fit()?.trend() == :early_failures
+  expect single_fit(study)?.trend() == :early_failures
   expect study.forecasts.size == 30 and study.forecasts.all(forecast => forecast.chance > 95)
   expect not study.forecasts.any(forecast => forecast.should_replace)
 }
 
 // By a Weibull line, a bearing of some age adds (age / η)^β to the number of failures to expect.
 fn check_failures_are_accounted_for(study: Study) {
-  line = study.single_fit()?.line else return
+  line = single_fit(study)?.line else return
   expected = study.lives.sum(each => (F64(each.days) / line.scale).pow(line.slope))
   expect (expected / F64(study.points.size)).is_near(1.0, 1e-6)
 }
@@ -80,7 +80,7 @@ test "a stop of any length changes no result" (
   )
 
   expect paused.lives.map(each => each.days) == drawn.map(((days, _)) => days)
-  expect paused.single_fit() == steady.single_fit()
+  expect paused.fitting == steady.fitting
   expect paused.forecasts.map(each => (each.chance, each.should_replace))
     == steady.forecasts.map(each => (each.chance, each.should_replace))
 }
@@ -109,7 +109,7 @@ test "the age limit only adds marks, whatever the causes" (
 
 fn check_limit(plain: Study, limit: Limit) {
   limited = samples.with_limit(plain, limit)
-  expect limited.points == plain.points and limited.causes == plain.causes
+  expect limited.points == plain.points and limited.fitting == plain.fitting
   expect limited.forecasts == plain.forecasts.map(forecast => {
     is_too_old = forecast.life.days > limit - plain.goal.season
     may_replace = plain.shows(:wear) and plain.chance(0) > forecast.chance

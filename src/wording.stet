@@ -13,11 +13,11 @@ pub fn chance(percent: Percent) -> Text {
 }
 
 pub spec fn shows_wear(study: Study) -> Bool {
-  study.causes.any(cause => advice.shows_wear(cause.fit))
+  study.fitting.fits().any(fit => advice.shows_wear(fit))
 }
 
 pub spec fn shows_early_failures(study: Study) -> Bool {
-  study.causes.any(cause => advice.shows_early_failures(cause.fit))
+  study.fitting.fits().any(fit => advice.shows_early_failures(fit))
 }
 
 pub fn headline(study: Study) -> Str {
@@ -26,7 +26,7 @@ pub fn headline(study: Study) -> Str {
   claim result.starts_with("Early failures")
     == (shows_early_failures(study) and not shows_wear(study))
 
-  if study.causes.is_empty() { return "Too few failures to fit a line" }
+  if study.fitting is :no_fit { return "Too few failures to fit a line" }
   match (study.shows(:wear), study.shows(:early_failures)) {
     (true, true) => "Wear and early failures"
     (true, false) => "Wear: risk rises with age"
@@ -53,7 +53,7 @@ pub fn recommendation(study: Study) -> Text {
     every forecast in study.forecasts { forecast.chance >= study.goal.target }
   }
 
-  if study.causes.is_empty() {
+  if study.fitting is :no_fit {
     return "A line needs failures at two different ages, so no chances are given."
   }
 
@@ -102,7 +102,7 @@ pub fn figures(study: Study) -> List<(Text, Text)> {
     ("Last running day", date(study.mill.last)),
   ]
 
-  if study.single_fit() is some(fit) {
+  if study.fitting is :one_line(fit) {
     found += [
       ("Slope (β)", slope(fit.line.slope)),
       ("95% range of the slope", slope_range(fit)),
@@ -111,7 +111,7 @@ pub fn figures(study: Study) -> List<(Text, Text)> {
     ]
   }
 
-  if not study.causes.is_empty() {
+  if study.fitting is not :no_fit {
     found += [
       ("Next season", counted(study.goal.season, "day")),
       ("A new bearing's chance", chance(study.chance(0))),
@@ -130,7 +130,7 @@ pub fn cause_table(causes: [Cause]) -> List<List<Text>> {
   for cause in causes {
     line = cause.fit.line
     rows.push([
-      name(cause) else panic("the causes were fitted apart"),
+      name(cause),
       "{cause.points.size}",
       slope(line.slope),
       slope_range(cause.fit),
@@ -144,7 +144,7 @@ pub fn cause_table(causes: [Cause]) -> List<List<Text>> {
 }
 
 // A quoted reason can hold a line break, which mustn't break the line that names it.
-pub fn name(cause: Cause) -> Text? { printf.replace_control_chars(try cause.name) }
+pub fn name(cause: Cause) -> Text { printf.replace_control_chars(cause.name) }
 
 fn finding(fit: Fit) -> Str {
   if fit.slopes is none { return "too few to tell" }
