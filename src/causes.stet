@@ -1,4 +1,5 @@
 // Sorts the failures into causes, and gives each its own ranks and line.
+import printf
 import unicode
 import ./advice { Fit }
 import ./likelihood
@@ -122,8 +123,10 @@ fn fit_apart(lives: [Life], names: Names, key: Str) -> Cause {
   })
 
   points = ranks.rank(seen)
-  name: Text = names.spellings.get(key) else first.reason()
-  Cause { name, points, fit: fit(seen, points) }
+
+  // A quoted reason can hold a line break, which mustn't break the lines that name its cause.
+  spelled: Text = names.spellings.get(key) else first.reason()
+  Cause { name: printf.replace_control_chars(spelled), points, fit: fit(seen, points) }
 }
 
 spec fn have_two_ages(points: [Point]) -> Bool {

@@ -84,11 +84,13 @@ test "the target only matters under wear, and a new bearing may just meet it" {
 type Stay = Int where 0 <= it <= 2
 type Stays = List<Stay> where it.size <= 5
 
-fn cautions_for(rows: [Text]) -> List<Text> {
+fn study_of_rows(rows: [Text]) -> Study {
   text = "position,installed,removed,reason\n{rows.join("\n")}"
   mill = Calendar([Run { first: 0, last: 30 }])
-  list(Study(bearings.read(text, Reasons([], []), 30), mill, Goal { season: 5, target: 80 }, 30))
+  Study(bearings.read(text, Reasons([], []), 30), mill, Goal { season: 5, target: 80 }, 30)
 }
+
+fn cautions_for(rows: [Text]) -> List<Text> { list(study_of_rows(rows)) }
 
 test "a row that's typed twice is refused or mentioned" (
   stays: Stays,
@@ -202,19 +204,19 @@ test "a swap on the earliest date that can be typed leaves nothing empty" {
 }
 
 test "a line break in a position doesn't break the caution that it stands empty" {
-  expect cautions_for(["\"drive\nend\",1/1/1970,2/1/1970,overhaul"]) == [
-    "drive\u{fffd}end stands empty for 29 running days after 1970-01-02. Check for a missing row or a wrong date.",
+  expect lines(study_of_rows(["\"drive\nend\",1/1/1970,2/1/1970,overhaul"])) == [
+    "Caution: drive\u{fffd}end stands empty for 29 running days after 1970-01-02. Check for a missing row or a wrong date.",
   ]
 }
 
 test "a line break in a position doesn't break the caution that it would pass the limit" {
-  expect list(samples.with_limit(study_of([life(5, :running, "drive\nend")]), 204)) == [
-    "Not marked, but would pass 204 days: drive\u{fffd}end. The records don't show that a new bearing is better.",
+  expect lines(samples.with_limit(study_of([life(5, :running, "drive\nend")]), 204)) == [
+    "Caution: Not marked, but would pass 204 days: drive\u{fffd}end. The records don't show that a new bearing is better.",
   ]
 }
 
 test "a blank overrule isn't an installed bearing's reason, and a line break isn't printed" {
   plain = study_of([life(5, :running)])
-  expect list(samples.redo(plain, plain.goal, overrules: ["", "worn\nout"]))
-    == [`No row has the reason "".`, "No row has the reason \"worn\u{fffd}out\"."]
+  expect lines(samples.redo(plain, plain.goal, overrules: ["", "worn\nout"]))
+    == [`Caution: No row has the reason "".`, "Caution: No row has the reason \"worn\u{fffd}out\"."]
 }

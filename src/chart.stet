@@ -175,7 +175,7 @@ pub fn color(place: Int?) -> Text {
 // The name of each color that the dots have, but for gray, and how many have it.
 fn colored_dots(study: Study) -> List<(Text, Int)> {
   if study.fitting is :by_cause(causes) {
-    return causes.first_items(cause_colors).map(cause => (wording.name(cause), cause.points.size))
+    return causes.first_items(cause_colors).map(cause => (cause.name, cause.points.size))
   }
 
   common_reasons(study.points).map(reason => {

@@ -26,8 +26,8 @@ pub fn draw(study: Study) -> Text {
   ]
 
   var y = 120.0
-  for caution in cautions.list(study) {
-    lines = svg.wrap("Caution: {caution}", inner_width)
+  for caution in cautions.lines(study) {
+    lines = svg.wrap(caution, inner_width)
     parts += svg.lines("caution", margin, y, lines)
     y += 19.0 + svg.line_height * F64(lines.size - 1)
   }

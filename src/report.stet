@@ -9,7 +9,7 @@ import ./study { Study }
 import ./wording { date }
 
 pub fn text(study: Study) -> Text {
-  doubts = cautions.list(study).map(caution => "Caution: {caution}\n").join("")
+  doubts = cautions.lines(study).map(caution => "{caution}\n").join("")
   var sections: List<Text> = [
     "{wording.headline(study)}\n{wording.recommendation(study)}\n{doubts}",
     unicode.format_table(wording.figures(study).map(((label, value)) => [label, value]), []),
@@ -54,8 +54,7 @@ fn failure_tables(study: Study) -> List<Text> {
   match study.fitting {
     :no_fit if study.points.is_empty() => []
     :no_fit | :one_line(_) => [failure_table(title, study.points)]
-    :by_cause(causes) =>
-      causes.map(cause => failure_table("{title}: {wording.name(cause)}", cause.points))
+    :by_cause(causes) => causes.map(cause => failure_table("{title}: {cause.name}", cause.points))
   }
 }
 

@@ -1,5 +1,4 @@
 // The words that the report and the plot share.
-import printf
 import time
 import ./advice { Fit, Percent }
 import ./calendar { Day }
@@ -130,7 +129,7 @@ pub fn cause_table(causes: [Cause]) -> List<List<Text>> {
   for cause in causes {
     line = cause.fit.line
     rows.push([
-      name(cause),
+      cause.name,
       "{cause.points.size}",
       slope(line.slope),
       slope_range(cause.fit),
@@ -142,9 +141,6 @@ pub fn cause_table(causes: [Cause]) -> List<List<Text>> {
 
   rows
 }
-
-// A quoted reason can hold a line break, which mustn't break the line that names it.
-pub fn name(cause: Cause) -> Text { printf.replace_control_chars(cause.name) }
 
 fn finding(fit: Fit) -> Str {
   if fit.slopes is none { return "too few to tell" }
