@@ -74,10 +74,7 @@ pub fn split(lives: [Life], names: Names) -> List<Cause> {
   claim if result is [cause] {
     identical(cause.points, ranks.rank(lives))
       and (cause.fit.slopes is not none) == have_two_ages(cause.points)
-      and if cause.fit.slopes is some(slopes) {
-        identical(cause.fit.line, likelihood.estimate(lives).line)
-          and identical(slopes, likelihood.estimate(lives).slopes)
-      }
+      and if cause.fit.slopes is not none { is_likeliest(cause.fit, lives) }
   }
 
   keys = Set.of(lives.filter_map(life => names.cause_of(life))).keys()
@@ -135,13 +132,17 @@ spec fn have_two_ages(points: [Point]) -> Bool {
   }
 }
 
+// The line and its range come from all the lives, whatever the points look like.
+pub spec fn is_likeliest(found: Fit, lives: [Life]) -> Bool {
+  identical(found.line, likelihood.estimate(lives).line)
+    and found.slopes is some(slopes)
+    and identical(slopes, likelihood.estimate(lives).slopes)
+}
+
 // `points` are the failures among these lives, and there has to be one.
 pub fn fit(lives: [Life], points: [Point]) -> Fit {
   claim (result.slopes is not none) == have_two_ages(points)
-  claim if result.slopes is some(slopes) {
-    identical(result.line, likelihood.estimate(lives).line)
-      and identical(slopes, likelihood.estimate(lives).slopes)
-  }
+  claim if result.slopes is not none { is_likeliest(result, lives) }
 
   points_slope = weibull.slope_through(points) else {
     scale = F64(lives.sum(life => Int(life.days))) / F64(points.size)

@@ -247,6 +247,11 @@ pub proof fn is_marked_or_named(
             and not study.forecasts.any(each => each.life == life and each.should_replace))
       }
   }
+
+  if Study(records, mill, goal, today, names, overrules) returns study
+      and study.fitting is not :no_fit {
+    advice.forecasts_are_of_the_installed(study.forecasts, study.lives)
+  }
 }
 
 // The reasons that the shop gave a meaning but no row has, each as it was first spelled.

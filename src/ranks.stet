@@ -45,17 +45,21 @@ pub spec fn rise_within(points: [Point], bearings: Size) -> Bool {
   }
 }
 
+// Every failure that ran is one point, and there are no other points.
+pub spec fn are_the_failures(points: [Point], lives: [Life]) -> Bool {
+  points.size == lives.count(life => life.outcome is :failed and life.days > 0)
+    and (every point in points { lives.has(point.life) })
+    and every life in lives {
+      if life.outcome is :failed and life.days > 0 {
+        any point in points { point.life == life }
+      }
+    }
+}
+
 // Returns a point for each failure, youngest first. A bearing that never ran says nothing about
 // life, so it's left out altogether.
 pub fn rank(lives: [Life]) -> List<Point> {
-  claim result.size == lives.count(life => life.outcome is :failed and life.days > 0)
-  claim every point in result { lives.has(point.life) }
-  claim every life in lives {
-    if life.outcome is :failed and life.days > 0 {
-      any point in result { point.life == life }
-    }
-  }
-
+  claim are_the_failures(result, lives)
   claim every at in 1..result.size { result[at - 1].life.days <= result[at].life.days }
   claim every at in 0..result.size { is_ranked(result, at, lives) }
   claim if lives.size <= most_proved { rise_within(result, lives.count(life => life.days > 0)) }

@@ -1,9 +1,8 @@
 // Takes the records through every step, to all that the report and the plot show.
-import ./advice { Fit, Forecast, Goal, Percent, SeasonDays, Trend, misses_goal, shows_wear }
+import ./advice { Fit, Forecast, Goal, Percent, SeasonDays, Trend, shows_wear }
 import ./bearings { Bearing }
 import ./calendar { Calendar, Day }
 import ./causes { Cause, Names }
-import ./likelihood
 import ./lives { Life }
 import ./ranks { Point }
 import ./weibull
@@ -35,7 +34,7 @@ pub type Study {
   pub readonly forecasts: List<Forecast>,
 }
   claim every forecast in @forecasts {
-    if forecast.should_replace { @fitting.fits().any(fit => shows_wear(fit)) }
+    if forecast.should_replace { shows_wear(@fitting.fits()) }
   }
 
 // Given `names`, each cause is fitted apart. Otherwise all the failures share one line.
@@ -50,77 +49,18 @@ pub fn Study.new(
   claim result.goal == goal and identical(result.mill, mill) and result.today == today
   claim result.lives.size == records.size
   claim every at in 0..records.size { lives.is_life_of(result.lives[at], records[at], mill) }
-  claim result.points.size == result.lives.count(life => life.outcome is :failed and life.days > 0)
-  claim every point in result.points { result.lives.has(point.life) }
-  claim every life in result.lives {
-    if life.outcome is :failed and life.days > 0 {
-      any point in result.points { point.life == life }
-    }
-  }
+  claim ranks.are_the_failures(result.points, result.lives)
 
   // The failures are ranked among all the bearings, and not just among themselves.
   claim identical(result.points, ranks.rank(result.lives))
-
-  // There's a fit whenever two bearings that ran have failed at different ages.
-  claim (result.fitting is not :no_fit) == any younger in result.lives {
-    any older in result.lives {
-      younger.outcome is :failed and older.outcome is :failed and 0 < younger.days < older.days
-    }
-  }
-
-  claim if result.fitting is :by_cause(apart) {
-    names is not none and apart.size > 0 and causes.share_the_failures(apart, result.lives)
-  }
-
-  // With just one cause, `names` makes no difference to the ranks or the line. The line and its
-  // range come from all the lives, whatever the points look like.
-  claim if result.fitting is :by_cause([cause]) { identical(cause.points, result.points) }
-  claim if result.fitting.fits() is [fit] {
-    identical(fit.line, likelihood.estimate(result.lives).line)
-      and fit.slopes is some(slopes)
-      and identical(slopes, likelihood.estimate(result.lives).slopes)
-  }
-
-  // Given a fit, each installed bearing has just one forecast.
-  claim if result.fitting is not :no_fit {
-    is_permutation(
-      result.forecasts.map(forecast => forecast.life),
-      result.lives.filter(life => life.outcome is :running),
-    )
-  }
-
-  claim every at in 1..result.forecasts.size {
-    result.forecasts[at - 1].chance <= result.forecasts[at].chance
-  }
-
-  claim every life in result.lives {
-    if life.outcome is :running and result.fitting is not :no_fit {
-      any forecast in result.forecasts { forecast.life == life }
-    }
-  }
-
-  claim every forecast in result.forecasts {
-    result.lives.has(forecast.life)
-      and forecast.life.outcome is :running
-      and result.fitting is not :no_fit
-      and forecast.chance == result.chance(forecast.life.days)
-      and forecast.should_replace
-        == (result.shows(:wear)
-          and forecast.chance < result.chance(0)
-          and misses_goal(forecast.life.days, forecast.chance, goal))
-  }
-
-  // No bearing's chance is above its chance against any one cause.
-  claim every forecast in result.forecasts {
-    every fit in result.fitting.fits() {
-      F64(forecast.chance) <= fit.line.chance(forecast.life.days, goal.season) * 100.0
-    }
-  }
+  claim is_right_kind(result.fitting, result.lives, names)
+  claim one_cause_is_one_line(result.fitting, result.lives, result.points)
+  claim advice.are_the_forecasts(result.forecasts, result.lives, result.fitting.fits(), goal)
 
   measured = records.map(bearing => lives.measure(bearing, mill))
   points = ranks.rank(measured)
   fitting = fit_failures(measured, points, names)
-  forecasts = if fitting is :no_fit { [] } else { forecast_all(measured, fitting.fits(), goal) }
+  forecasts = advice.forecast_all(fitting.fits(), measured, goal)
   Study { goal, mill, today, overrules, lives: measured, points, fitting, forecasts }
 }
 
@@ -129,6 +69,48 @@ fn fit_failures(measured: [Life], points: [Point], names: Names?) -> Fitting {
   given = names else return :one_line(causes.fit(measured, points))
   :by_cause(causes.split(measured, given))
 }
+
+// There's a fit exactly when two bearings that ran have failed at different ages. It's by cause
+// exactly when there are `names`, and then every failure is under one cause.
+spec fn is_right_kind(fitting: Fitting, measured: [Life], names: Names?) -> Bool {
+  has_two_ages = any younger in measured {
+    any older in measured {
+      younger.outcome is :failed and older.outcome is :failed and 0 < younger.days < older.days
+    }
+  }
+
+  match fitting {
+    :no_fit => not has_two_ages
+    :one_line(_) => has_two_ages and names is none
+    :by_cause(apart) =>
+      has_two_ages and names is not none and causes.share_the_failures(apart, measured)
+  }
+}
+
+// With just one cause, `names` makes no difference to the ranks or the line.
+spec fn one_cause_is_one_line(fitting: Fitting, measured: [Life], points: [Point]) -> Bool {
+  match fitting {
+    :one_line(fit) => causes.is_likeliest(fit, measured)
+    :by_cause([cause]) =>
+      identical(cause.points, points) and causes.is_likeliest(cause.fit, measured)
+    :no_fit | :by_cause(_) => true
+  }
+}
+
+// Whether some line has this trend.
+pub fn Study.shows(self, trend: Trend) -> Bool { @fitting.fits().any(fit => fit.trend() == trend) }
+
+// The chance, against all causes, that a bearing of this age lasts the season.
+pub fn Study.chance(self, age: Size) -> Percent {
+  // A new bearing's chance, as it's shown, is the one that the marks go by.
+  claim result == advice.chance(@fitting.fits(), age, @goal.season)
+
+  advice.chance(@fitting.fits(), age, @goal.season)
+}
+
+// Takes the next season to be like the last year of the record. That holds one season's worth of
+// days, whether the record ends in the middle of a season or a season runs over New Year.
+pub fn usual_season(mill: Calendar) -> SeasonDays { mill.running_days(mill.last - 364, mill.last) }
 
 // The age limit never changes a rank, a line or a chance, and never takes a mark away.
 pub proof fn limit_only_adds_marks(
@@ -180,44 +162,3 @@ pub proof fn overrules_are_only_kept(
     }
   }
 }
-
-// Whether some line has this trend.
-pub fn Study.shows(self, trend: Trend) -> Bool { @fitting.fits().any(fit => fit.trend() == trend) }
-
-// The chance, against all causes, that a bearing of this age lasts the season.
-pub fn Study.chance(self, age: Size) -> Percent {
-  advice.chance(@fitting.fits(), age, @goal.season)
-}
-
-fn forecast_all(measured: [Life], fits: [Fit], goal: Goal) -> List<Forecast> {
-  claim is_permutation(
-    result.map(forecast => forecast.life),
-    measured.filter(life => life.outcome is :running),
-  )
-
-  claim every at in 1..result.size { result[at - 1].chance <= result[at].chance }
-  claim every forecast in result {
-    measured.has(forecast.life)
-      and forecast.life.outcome is :running
-      and forecast.chance == advice.chance(fits, forecast.life.days, goal.season)
-      and forecast.should_replace
-        == (fits.any(fit => shows_wear(fit))
-          and forecast.chance < advice.chance(fits, 0, goal.season)
-          and misses_goal(forecast.life.days, forecast.chance, goal))
-  }
-
-  claim every forecast in result {
-    every fit in fits {
-      F64(forecast.chance) <= fit.line.chance(forecast.life.days, goal.season) * 100.0
-    }
-  }
-
-  installed = measured.filter(life => life.outcome is :running)
-  forecasts = installed.map(life => advice.forecast(fits, life, goal))
-  prove identical(forecasts.map(forecast => forecast.life), installed)
-  forecasts.sorted_by(forecast => (forecast.chance, -forecast.life.days))
-}
-
-// Takes the next season to be like the last year of the record. That holds one season's worth of
-// days, whether the record ends in the middle of a season or a season runs over New Year.
-pub fn usual_season(mill: Calendar) -> SeasonDays { mill.running_days(mill.last - 364, mill.last) }

@@ -1,6 +1,6 @@
 // The words that the report and the plot share.
 import time
-import ./advice { Fit, Percent }
+import ./advice { Fit, Percent, shows_early_failures, shows_wear }
 import ./calendar { Day }
 import ./causes { Cause }
 import ./study { Study }
@@ -11,19 +11,12 @@ pub fn chance(percent: Percent) -> Text {
   if percent == 0 { "<1%" } else { "{percent}%" }
 }
 
-pub spec fn shows_wear(study: Study) -> Bool {
-  study.fitting.fits().any(fit => advice.shows_wear(fit))
-}
-
-pub spec fn shows_early_failures(study: Study) -> Bool {
-  study.fitting.fits().any(fit => advice.shows_early_failures(fit))
-}
-
 pub fn headline(study: Study) -> Str {
-  claim result.starts_with("Wear") == shows_wear(study)
-  claim (result == "Wear and early failures") == (shows_wear(study) and shows_early_failures(study))
+  spec fits = study.fitting.fits()
+  claim result.starts_with("Wear") == shows_wear(fits)
+  claim (result == "Wear and early failures") == (shows_wear(fits) and shows_early_failures(fits))
   claim result.starts_with("Early failures")
-    == (shows_early_failures(study) and not shows_wear(study))
+    == (shows_early_failures(fits) and not shows_wear(fits))
 
   if study.fitting is :no_fit { return "Too few failures to fit a line" }
   match (study.shows(:wear), study.shows(:early_failures)) {
@@ -45,7 +38,7 @@ pub fn recommendation(study: Study) -> Text {
   }
 
   // The shop is never told to throw away bearings that age does no harm.
-  claim if result.starts_with("Replace") { shows_wear(study) }
+  claim if result.starts_with("Replace") { shows_wear(study.fitting.fits()) }
 
   // Nor is it told that nothing is due while a bearing's chance is below the target.
   claim if result.starts_with("No installed bearing is due") {
