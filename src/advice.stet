@@ -149,9 +149,4 @@ pub proof fn forecasts_are_of_the_installed(found: [Forecast], lives: [Life]) {
   claim every life in lives {
     if life.outcome is :running { found.any(each => each.life == life) }
   }
-
-  prove every each in found { found.map(other => other.life).has(each.life) }
-  prove every life in lives {
-    if life.outcome is :running { found.map(each => each.life).has(life) }
-  }
 }
