@@ -13,11 +13,9 @@ import ./wording
 // From the top of the frame to below the strips of bearings that haven't failed.
 pub const height = paper.height + 100.0
 
-// style.html has this many colors for causes of failure. Rarer causes share a gray.
+// style.html has this many colors for causes of failure, and rarer causes share a gray. A color's
+// class sets the `currentColor` that both a dot and a fitted line are painted with.
 const cause_colors = 5
-
-// Gives each cause's line the color of its dots. A plot with one line for all does without it.
-const line_colors: Html = embed "line_colors.html"
 
 // The frame's top left corner is at the origin, and the labels lie outside it.
 pub fn draw(study: Study) -> List<Html> {
@@ -73,7 +71,7 @@ fn each_cause(frame: Paper, causes: [Cause]) -> List<Html> {
   }
 
   steady = steady_line(frame, causes[0].fit.line, causes[0].points)
-  [line_colors] + steady + lines + dots.reversed()
+  steady + lines + dots.reversed()
 }
 
 fn grid(frame: Paper) -> List<Html> {

@@ -51,9 +51,9 @@ const colors: List<Text> = ["cause0", "cause1", "cause2", "cause3", "cause4", "o
 
 test "a cause's line has the color of its dots" {
   page = plot.draw(samples.with_causes(samples.twelve_causes))
-  for class in colors {
-    fill = (page.cut_text("\n.{class} \{ fill: ").1 else panic("dots have a color"))[..7]
-    expect page.contains("\nline.{class} \{ stroke: {fill} }")
+  for class in colors { expect page.contains("\n.{class} \{ color: #") }
+  for painted in ["circle \{ fill", ".fit \{ stroke", ".beyond \{ stroke"] {
+    expect page.contains("\n{painted}: currentColor;")
   }
 }
 

@@ -250,12 +250,16 @@ fn check_nothing_is_hidden(picture: Picture) {
   for shape in picture.shapes {
     expect 0.0 <= min(shape.x, shape.x2) and max(shape.x, shape.x2) <= page.x2
     expect 0.0 <= min(shape.y, shape.y2) and max(shape.y, shape.y2) <= page.y2
-    if shape.tag == "line" {
-      expect style.contains(".{shape.class.cut(' ').0} \{ stroke: #")
-    }
-
-    if shape.tag is "rect" | "circle" {
-      expect style.contains(".{shape.class.trim_prefix("failure ")} \{ fill: #")
+    class = shape.class.trim_prefix("failure ").cut(' ').0
+    match shape.tag {
+      "line" if class is "fit" | "beyond" => expect style.contains(
+        ".{class} \{ stroke: currentColor;"
+      ) and style.contains("line \{ color: #")
+      "line" => expect style.contains(".{class} \{ stroke: #")
+      "rect" => expect style.contains(".{class} \{ fill: #")
+      "circle" => expect style.contains("circle \{ fill: currentColor;")
+        and style.contains(".{class} \{ color: #")
+      else => {}
     }
   }
 
