@@ -210,7 +210,7 @@ pub fn key(study: Study, width: F64) -> (List<Html>, F64) {
     lines: List<Html> = if study.fitting is :by_cause(_) {
       svg.lines("name", 34.0, 0.0, svg.wrap(label, width - 34.0))
     } else {
-      [svg.fitted_text(34.0, 0.0, width - 34.0, label)]
+      [svg.squeezed_text(34.0, 0.0, width - 34.0, label)]
     }
 
     parts.push(svg.group(0.0, y, [mark] + lines))

@@ -3,7 +3,7 @@ import markup
 import ./cause_table
 import ./cautions
 import ./chart
-import ./forecasts
+import ./chance_bars
 import ./paper
 import ./study { Study }
 import ./svg
@@ -44,7 +44,7 @@ pub fn draw(study: Study) -> Text {
   }
 
   if not study.forecasts.is_empty() {
-    (chances, height) = forecasts.draw(study, inner_width)
+    (chances, height) = chance_bars.draw(study, inner_width)
     parts.push(svg.group(margin, y + 32.0, chances))
     y += 32.0 + height
   }

@@ -55,7 +55,7 @@ pub fn upright_text(class: Str, x: F64, y: F64, words: Str) -> Html {
 }
 
 // Squeezes a name that looks too long for its room. If it were cut, two names might read the same.
-pub fn fitted_text(x: F64, y: F64, room: F64, words: Str) -> Html {
+pub fn squeezed_text(x: F64, y: F64, room: F64, words: Str) -> Html {
   if widest(words) <= room { return text("name", x, y, words) }
   """
     <text class='name' x='{px(x)}' y='{px(y)}' textLength='{px(room)}' lengthAdjust='spacingAndGlyphs'>{words}</text>
@@ -104,7 +104,7 @@ test "text is wrapped at its spaces, and a word is only split if it has to be" {
 }
 
 test "only a long name is squeezed" {
-  expect fitted_text(1.0, 2.25, 100.0, "A & B").text()
+  expect squeezed_text(1.0, 2.25, 100.0, "A & B").text()
     == "<text class='name' x='1' y='2.3'>A &amp; B</text>\n"
-  expect fitted_text(1.0, 2.0, 100.0, "a".repeat(20)).text().contains("textLength='100'")
+  expect squeezed_text(1.0, 2.0, 100.0, "a".repeat(20)).text().contains("textLength='100'")
 }

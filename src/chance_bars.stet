@@ -46,7 +46,7 @@ fn row(forecast: Forecast, study: Study, name_width: F64) -> List<Html> {
   class = if forecast.should_replace { "replace" } else { "keep" }
   bar_left = name_width + age_width
   var parts: List<Html> = [
-    svg.fitted_text(0.0, 0.0, name_width, forecast.life.bearing.position),
+    svg.squeezed_text(0.0, 0.0, name_width, forecast.life.bearing.position),
     svg.text("quiet end", bar_left - 10.0, 0.0, counted(forecast.life.days, "day")),
     svg.box("track", bar_left, -11.0, bar_width, 13.0),
     svg.box(class, bar_left, -11.0, bar_length(forecast.chance), 13.0),
