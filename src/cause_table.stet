@@ -1,7 +1,7 @@
 // Draws the table of causes, with the color that each has on the paper.
 import markup
 import ./causes { Cause }
-import ./chart
+import ./palette
 import ./svg
 import ./wording
 
@@ -25,7 +25,7 @@ pub fn draw(causes: [Cause], width: F64) -> (List<Html>, F64) {
   for at, row in rows {
     names = svg.wrap(row[0], name_room)
     var shapes = cells(if at == 0 { "quiet" } else { "cell" }, names, row, widths)
-    if at > 0 { shapes.push(svg.dot(chart.color(at - 1), 8.0, -4.0)) }
+    if at > 0 { shapes.push(svg.dot(palette.color(at - 1), 8.0, -4.0)) }
 
     below = svg.line_height * F64(names.size - 1)
     shapes.push(svg.line("minor", 0.0, below + 7.0, table_width, below + 7.0))

@@ -1,7 +1,8 @@
-// Draws the failures and the fitted lines on Weibull paper, and a key to them.
+// Draws the failures and the fitted lines on Weibull paper.
 import markup
 import ./causes { Cause }
 import ./lives { Life, Outcome }
+import ./palette { cause_colors, color, common_reasons }
 import ./paper { Paper }
 import ./ranks { Point }
 import ./sheet
@@ -12,10 +13,6 @@ import ./wording
 
 // From the top of the frame to below the strips of bearings that haven't failed.
 pub const height = paper.height + 100.0
-
-// style.html has this many colors for causes of failure, and rarer causes share a gray. A color's
-// class sets the `currentColor` that both a dot and a fitted line are painted with.
-const cause_colors = 5
 
 // The frame's top left corner is at the origin, and the labels lie outside it.
 pub fn draw(study: Study) -> List<Html> {
@@ -153,69 +150,4 @@ fn strip(frame: Paper, lives: [Life], outcome: Outcome, label: Str, top: F64) ->
 
 fn tip(life: Life) -> Text {
   "{life.bearing.position}: {wording.counted(life.days, "day")}"
-}
-
-// The keys of the reasons that get a color, commonest first.
-fn common_reasons(points: [Point]) -> List<Text> {
-  var counts = Map<Text, Int>()
-  for point in points { counts.increment(sheet.key(point.life.reason())) }
-  counts.entry_list()
-    .sorted_by(entry => -entry.value)
-    .first_items(cause_colors)
-    .map(entry => entry.key)
-}
-
-// The class for the cause or reason that's in this place, counting from the commonest.
-pub fn color(place: Int?) -> Text {
-  if place is some(at) and at < cause_colors { "cause{at}" } else { "other" }
-}
-
-// The name of each color that the dots have, but for gray, and how many have it.
-fn colored_dots(study: Study) -> List<(Text, Int)> {
-  if study.fitting is :by_cause(causes) {
-    return causes.first_items(cause_colors).map(cause => (cause.name, cause.points.size))
-  }
-
-  common_reasons(study.points).map(reason => {
-    alike = study.points.filter(point => sheet.key(point.life.reason()) == reason)
-    (copy alike[0].life.reason(), alike.size)
-  })
-}
-
-// Explains the dots and lines, in a column this wide. Returns the drawing and its height.
-pub fn key(study: Study, width: F64) -> (List<Html>, F64) {
-  var entries = List<(Html, Text)>(), others = study.points.size
-  for at, (name, count) in colored_dots(study) {
-    entries.push((svg.dot(color(at), 12.0, -4.0), "Failed: {name} ({count})"))
-    others -= count
-  }
-
-  if others > 0 {
-    entries.push((svg.dot(color(none), 12.0, -4.0), "Failed otherwise ({others})"))
-  }
-
-  if study.fitting is not :no_fit {
-    for (class, label) in [
-      ("fit", "Fitted line"),
-      ("beyond", "The fit, beyond the failures"),
-      ("steady", "Slope 1: constant risk"),
-    ] {
-      entries.push((svg.line(class, 0.0, -4.0, 24.0, -4.0), label))
-    }
-  }
-
-  var parts = List<Html>(), y = 0.0
-  for (mark, label) in entries {
-    // A cause's name can be any length, so it's wrapped and not squeezed.
-    lines: List<Html> = if study.fitting is :by_cause(_) {
-      svg.lines("name", 34.0, 0.0, svg.wrap(label, width - 34.0))
-    } else {
-      [svg.squeezed_text(34.0, 0.0, width - 34.0, label)]
-    }
-
-    parts.push(svg.group(0.0, y, [mark] + lines))
-    y += 21.0 + svg.line_height * F64(lines.size - 1)
-  }
-
-  (parts, y)
 }

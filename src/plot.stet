@@ -2,8 +2,9 @@
 import markup
 import ./cause_table
 import ./cautions
-import ./chart
 import ./chance_bars
+import ./chart
+import ./key
 import ./paper
 import ./study { Study }
 import ./svg
@@ -62,7 +63,7 @@ fn side_panel(study: Study) -> (List<Html>, F64) {
     y += row_height
   }
 
-  (key, key_height) = chart.key(study, side_width)
-  parts.push(svg.group(0.0, y + row_height, key))
+  (entries, key_height) = key.draw(study, side_width)
+  parts.push(svg.group(0.0, y + row_height, entries))
   (parts, y + row_height + key_height)
 }
