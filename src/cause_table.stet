@@ -2,15 +2,14 @@
 import markup
 import ./causes { Cause }
 import ./palette
-import ./svg
+import ./svg { Panel, row_height }
 import ./wording
 
-const row_height = 22.0
 const column_gap = 32.0
 const name_left = 24.0
 
-// Returns the drawing and its height. The names wrap in the room that the other columns leave.
-pub fn draw(causes: [Cause], width: F64) -> (List<Html>, F64) {
+// The names wrap in the room that the other columns leave.
+pub fn draw(causes: [Cause], width: F64) -> Panel {
   rows = wording.cause_table(causes)
   var widths = List.filled(rows[0].size, 0.0)
   for row in rows {
@@ -33,7 +32,7 @@ pub fn draw(causes: [Cause], width: F64) -> (List<Html>, F64) {
     y += row_height + below
   }
 
-  (parts, y + 7.0)
+  Panel { parts, height: y + 7.0 }
 }
 
 // As in the report, the figures are aligned on the right, and the words on the left.

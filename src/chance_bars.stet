@@ -1,11 +1,10 @@
 // Draws a bar for each installed bearing's chance of lasting the season.
 import markup
-import ./advice { Forecast }
+import ./advice { Forecast, Target }
 import ./study { Study }
-import ./svg
+import ./svg { Panel, row_height }
 import ./wording { counted }
 
-const row_height = 22.0
 const column_gap = 32.0
 const bar_width = 150.0
 
@@ -13,8 +12,8 @@ const bar_width = 150.0
 const age_width = 80.0
 const details_width = age_width + bar_width + 96.0
 
-// Returns the drawing and its height. It has two columns if the names leave room for them.
-pub fn draw(study: Study, width: F64) -> (List<Html>, F64) {
+// There are two columns if the names leave room for them.
+pub fn draw(study: Study, width: F64) -> Panel {
   var longest = 0.0
   for forecast in study.forecasts {
     longest = max(longest, svg.widest(forecast.life.bearing.position))
@@ -24,25 +23,28 @@ pub fn draw(study: Study, width: F64) -> (List<Html>, F64) {
   columns = if longest <= room_in_half { 2 } else { 1 }
   name_width = min(longest, width - details_width)
   rows = study.forecasts.size.ceil_div(columns)
+  target = shown_target(study)
   var parts: List<Html> = [svg.text("heading", 0.0, 0.0, heading(study))]
   for at, forecast in study.forecasts {
     x = F64(at / rows) * (width + column_gap) / 2.0
-    parts.push(svg.group(x, 28.0 + F64(at % rows) * row_height, row(forecast, study, name_width)))
+    parts.push(svg.group(x, 28.0 + F64(at % rows) * row_height, row(forecast, target, name_width)))
   }
 
-  (parts, 6.0 + F64(rows) * row_height)
+  Panel { parts, height: 6.0 + F64(rows) * row_height }
 }
 
 // The target only decides anything under wear.
-fn shows_target(study: Study) -> Bool { study.shows(:wear) }
+fn shown_target(study: Study) -> Target? {
+  if study.shows(:wear) { study.goal.target } else { none }
+}
 
 fn heading(study: Study) -> Text {
   season = counted(study.goal.season, "running day")
-  note = if shows_target(study) { " (the mark is the {study.goal.target}% target)" } else { "" }
+  note: Text = shown_target(study).map(target => " (the mark is the {target}% target)") else ""
   "Each installed bearing's chance of lasting another season of {season}{note}"
 }
 
-fn row(forecast: Forecast, study: Study, name_width: F64) -> List<Html> {
+fn row(forecast: Forecast, target: Target?, name_width: F64) -> List<Html> {
   class = if forecast.should_replace { "replace" } else { "keep" }
   bar_left = name_width + age_width
   var parts: List<Html> = [
@@ -53,8 +55,8 @@ fn row(forecast: Forecast, study: Study, name_width: F64) -> List<Html> {
     svg.text("strong end", bar_left + bar_width + 38.0, 0.0, wording.chance(forecast.chance)),
   ]
 
-  if shows_target(study) {
-    x = bar_left + bar_length(study.goal.target)
+  if target is some(percent) {
+    x = bar_left + bar_length(percent)
     parts.push(svg.line("target", x, -14.0, x, 5.0))
   }
 

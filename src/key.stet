@@ -3,10 +3,9 @@ import markup
 import ./palette { cause_colors, color, common_reasons }
 import ./sheet
 import ./study { Study }
-import ./svg
+import ./svg { Panel }
 
-// Returns a column this wide, and its height.
-pub fn draw(study: Study, width: F64) -> (List<Html>, F64) {
+pub fn draw(study: Study, width: F64) -> Panel {
   var entries = List<(Html, Text)>(), others = study.points.size
   for at, (name, count) in colored_dots(study) {
     entries.push((svg.dot(color(at), 12.0, -4.0), "Failed: {name} ({count})"))
@@ -40,7 +39,7 @@ pub fn draw(study: Study, width: F64) -> (List<Html>, F64) {
     y += 21.0 + svg.line_height * F64(lines.size - 1)
   }
 
-  (parts, y)
+  Panel { parts, height: y }
 }
 
 // The name of each color that the dots have, but for gray, and how many have it.

@@ -7,7 +7,7 @@ import ./chart
 import ./key
 import ./paper
 import ./study { Study }
-import ./svg
+import ./svg { Panel, row_height }
 import ./wording
 
 const width = 1120.0
@@ -16,7 +16,7 @@ const inner_width = width - 2.0 * margin
 const chart_left = margin + 96.0
 const side_left = chart_left + paper.width + 44.0
 const side_width = width - margin - side_left
-const row_height = 22.0
+const panel_gap = 32.0
 
 pub fn draw(study: Study) -> Text {
   title = "Bearing life on Weibull paper"
@@ -35,26 +35,27 @@ pub fn draw(study: Study) -> Text {
 
   y += 8.0
   parts.push(svg.group(chart_left, y, chart.draw(study)))
-  (side, side_height) = side_panel(study)
-  parts.push(svg.group(side_left, y + 10.0, side))
-  y += max(chart.height, side_height)
-  if study.fitting is :by_cause(causes) {
-    (rows, height) = cause_table.draw(causes, inner_width)
-    parts.push(svg.group(margin, y + 32.0, rows))
-    y += 32.0 + height
-  }
-
-  if not study.forecasts.is_empty() {
-    (chances, height) = chance_bars.draw(study, inner_width)
-    parts.push(svg.group(margin, y + 32.0, chances))
-    y += 32.0 + height
+  side = side_panel(study)
+  parts.push(svg.group(side_left, y + 10.0, side.parts))
+  y += max(chart.height, side.height)
+  for panel in lower_panels(study) {
+    parts.push(svg.group(margin, y + panel_gap, panel.parts))
+    y += panel_gap + panel.height
   }
 
   svg.document(width, y + margin, title, parts)
 }
 
-// Returns the drawing and its height.
-fn side_panel(study: Study) -> (List<Html>, F64) {
+// These go below the chart, across the whole page.
+fn lower_panels(study: Study) -> List<Panel> {
+  var panels = List<Panel>()
+  if study.fitting is :by_cause(causes) { panels.push(cause_table.draw(causes, inner_width)) }
+  if not study.forecasts.is_empty() { panels.push(chance_bars.draw(study, inner_width)) }
+  panels
+}
+
+// The figures, and the key below them.
+fn side_panel(study: Study) -> Panel {
   var parts = List<Html>(), y = 0.0
   for (label, value) in wording.figures(study) {
     parts.push(svg.text("quiet", 0.0, y, label))
@@ -63,7 +64,7 @@ fn side_panel(study: Study) -> (List<Html>, F64) {
     y += row_height
   }
 
-  (entries, key_height) = key.draw(study, side_width)
-  parts.push(svg.group(0.0, y + row_height, entries))
-  (parts, y + row_height + key_height)
+  entries = key.draw(study, side_width)
+  parts.push(svg.group(0.0, y + row_height, entries.parts))
+  Panel { parts, height: y + row_height + entries.height }
 }

@@ -22,6 +22,12 @@ pub fn group(x: F64, y: F64, parts: [Html]) -> Html {
   "<g transform='translate({px(x)} {px(y)})'>\n{parts}</g>\n"
 }
 
+// A part of the page that's drawn from the origin down, for its caller to move into place.
+pub data Panel { parts: List<Html>, height: F64 }
+
+// From one row of a panel's table to the next.
+pub const row_height = 22.0
+
 // A browser shows the tip when the pointer rests on the shape.
 pub fn with_tip(tip: Str, shape: Html) -> Html { "<g><title>{tip}</title>{shape}</g>\n" }
 
