@@ -9,9 +9,9 @@ import ./study { Study }
 import ./wording { date }
 
 pub fn text(study: Study) -> Text {
-  doubts = cautions.lines(study).map(caution => "{caution}\n").join("")
+  verdict: List<Text> = [wording.headline(study), wording.recommendation(study)]
   var sections: List<Text> = [
-    "{wording.headline(study)}\n{wording.recommendation(study)}\n{doubts}",
+    (verdict + cautions.lines(study)).join("\n") + "\n",
     unicode.format_table(wording.figures(study).map(((label, value)) => [label, value]), []),
   ]
 
