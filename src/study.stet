@@ -15,6 +15,13 @@ pub type Fitting =
 
 // Every line that a bearing's chance has to allow for.
 pub fn Fitting.fits(self) -> List<Fit> {
+  // The claims on chances and marks go by this list too, so it mustn't lose or add a line.
+  claim if self is :no_fit { result.is_empty() }
+  claim if self is :one_line(fit) { result is [only] and identical(only, fit) }
+  claim if self is :by_cause(apart) {
+    result.size == apart.size and every at, cause in apart { identical(result[at], cause.fit) }
+  }
+
   match self {
     :no_fit => []
     :one_line(fit) => [fit]
